@@ -1,0 +1,41 @@
+// clippings --listen HOST:PORT [--data DIR]
+//
+// A broker that sends newly published newspaper articles to the readers whose clippings they
+// resemble. README.md describes its settings and its protocol.
+import cli
+import net
+import system
+import tasks
+import server/config
+import server/listener
+import server/saved_state
+import server/saved_state_disk
+import ./state { database }
+import ./talk
+
+data Options is cli.Cli {
+  listen: net.Address,  // where clients connect
+  data: cli.File?,      // the folder that holds everything saved (data by default)
+}
+
+fn run_listener(address: net.Address, tokens: talk.Tokens) {
+  has_listened = listener.serve(
+    address.host,
+    address.port,
+    talk.options,
+    port => Console.line("listening on {address.line_with_port(port)}"),
+    connection => talk.handle_connection(edit connection, tokens),
+    talk.send_goodbye,
+  )
+  if not has_listened { tasks.quit(1) }
+}
+
+fn main() {
+  system.private_file_modes()  // so that this machine's other users can't read what it saves
+  options = cli.read<Options>("clippings")
+  tokens = talk.Tokens { publishers: config.tokens_from_env("PUBLISHERS") }
+  data: Path = options.data?.path() else "data"
+  with saved_state.Store = saved_state_disk.open_in(database, data) {
+    database.upkeep().run(() => run_listener(options.listen, tokens))
+  }
+}
