@@ -1,0 +1,70 @@
+// Turns a text into weighted words. The weights are integers, so that sums of them can be undone
+// exactly.
+import unicode
+
+// The squares of a text's weights add up to the square of this, less rounding. So a long article
+// carries no more weight than a short one.
+pub const unit = 10_000
+const max_word_size = 64  // Anything longer is noise from the scanner.
+
+pub type Weight = Int where 1 <= it <= unit
+pub type Terms = Map<Text, Weight>
+
+// Weights each word by how often the text uses it. Each repeat adds less than the one before.
+pub fn of(text: Str) -> Terms {
+  var counts = Map<Text, Int>()
+  for word in words_in(text) { counts.increment(word) }
+
+  scaled_to_unit(counts.map((word, count) => (word, 1.0 + F64(count).ln())))
+}
+
+// Multiplies each weight by its word's rarity.
+pub fn weighted_by(terms: Terms, rarity_of: fn(Str) -> F64) -> Terms {
+  var strengths = List<(Text, F64)>()
+  for word, weight in terms { strengths.push((word, F64(weight) * rarity_of(word))) }
+
+  scaled_to_unit(strengths)
+}
+
+// The inverse document frequency of a word. It's nearly 0 for one that's in every article.
+pub fn rarity(articles_with_word: Int, articles: Int) -> F64 {
+  require 0 <= articles_with_word <= articles
+
+  ((F64(articles) + 1.0) / (F64(articles_with_word) + 0.5)).ln()
+}
+
+// Leaves out the words that are too faint to register.
+fn scaled_to_unit(strengths: [(Text, F64)]) -> Terms {
+  length = strengths.sum(((_, strength)) => strength * strength).sqrt()
+  var terms = Terms()
+  for (word, strength) in strengths {
+    weight = (strength / length * F64(unit)).floor().to_int(0, unit)
+      else panic("no part is longer than the whole")
+    if weight > 0 { terms[word] = weight }
+  }
+
+  terms
+}
+
+// Normalizing turns old typography, such as the long s and ligatures, into plain letters.
+fn words_in(text: Str) -> List<Text> {
+  var words = List<Text>(), word = ""
+  for c in "{unicode.fold_full(unicode.nfkc(text))} ".chars {
+    if unicode.is_default_ignorable(c) { continue }  // A soft hyphen doesn't end a word.
+    if is_word_char(c) {
+      word.push_char(c)
+      continue
+    }
+
+    if 1 <= word.size <= max_word_size { words.push(word) }
+    word.clear()
+  }
+
+  words
+}
+
+fn is_word_char(c: Char) -> Bool {
+  unicode.is_letter(c)
+    or unicode.is_digit(c)
+    or unicode.category(c) is :nonspacing_mark | :spacing_mark
+}

@@ -1,0 +1,33 @@
+test "words are runs of letters and digits, in any case or typography" {
+  expect words_in("FIRE! At the mill,\t1871.") == ["fire", "at", "the", "mill", "1871"]
+  expect words_in("Congreſs ﬁnds rail\u{ad}way") == ["congress", "finds", "railway"]
+  expect words_in("Cafe\u{301} CAFÉ हिन्दी") == ["café", "café", "हिन्दी"]
+  expect words_in("{"a".repeat(64)} {"b".repeat(65)}") == ["a".repeat(64)]
+  expect words_in("— * —").is_empty()
+}
+
+test "a repeated word weighs more, but less than in proportion" {
+  expect of("fire") == Terms.of_pairs([("fire", 10_000)])
+  expect of("fire mill") == Terms.of_pairs([("fire", 7_071), ("mill", 7_071)])
+  expect of("fire mill fire") == Terms.of_pairs([("fire", 8_610), ("mill", 5_085)])
+  expect of("...").is_empty()
+}
+
+test "a rare word outweighs a common one" {
+  weighted = weighted_by(of("the the the cholera"), word => {
+    rarity(if word == "the" { 990 } else { 3 }, 1_000)
+  })
+
+  expect weighted == Terms.of_pairs([("the", 39), ("cholera", 9_999)])
+}
+
+test "even a word that's in every article has some rarity" {
+  articles = each(0, 1, 2, 1_000_000_000)
+  expect rarity(articles, articles) > 0.0
+}
+
+test "any text's weights have unit length, less rounding" (text: Text) {
+  weights = of(text).values()
+  expect weights.sum(weight => weight * weight) <= unit * unit
+  expect weights.is_empty() or weights.sum(weight => (weight + 1) * (weight + 1)) >= unit * unit
+}
