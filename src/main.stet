@@ -33,7 +33,11 @@ fn run_listener(address: net.Address, tokens: talk.Tokens) {
 fn main() {
   system.private_file_modes()  // so that this machine's other users can't read what it saves
   options = cli.read<Options>("clippings")
-  tokens = talk.Tokens { publishers: config.tokens_from_env("PUBLISHERS") }
+  tokens = talk.Tokens {
+    publishers: config.tokens_from_env("PUBLISHERS"),
+    readers: config.tokens_from_env("READERS"),
+  }
+
   data: Path = options.data?.path() else "data"
   with saved_state.Store = saved_state_disk.open_in(database, data) {
     database.upkeep().run(() => run_listener(options.listen, tokens))

@@ -7,8 +7,9 @@ with scenarios
 fn token_of(name: Str) -> Text { "{name}-0123456789abcdef" }
 
 fn with_server(scenario: fn()) {
-  settings: List<Text> = ["--listen", "127.0.0.1:8090", "PUBLISHERS=press:{token_of("press")}"]
-  scenarios.run(main, settings: settings.map(setting => setting[..]), scenario)
+  publishers = "PUBLISHERS=press:{token_of("press")}"
+  readers = "READERS=ann:{token_of("ann")},bo:{token_of("bo")}"
+  scenarios.run(main, settings: ["--listen", "127.0.0.1:8090", publishers, readers], scenario)
 }
 
 // Sends bytes on the named connection, which stays open, and returns the lines that come back.
@@ -22,6 +23,16 @@ fn sign_in_publisher(connection: Str) {
   expect send(connection, "PUBLISHER {token_of("press")}") == "OK press"
 }
 
+fn sign_in_reader(connection: Str, name: Str) {
+  expect send(connection, "READER {token_of(name)}") == "OK {name}"
+}
+
+// The reader's connection has the reader's name.
+fn subscribe(name: Str, sample: Str) {
+  sign_in_reader(name, name)
+  expect send(name, "SAMPLE {sample}\nSUBSCRIBE 10") == "OK 1\nOK"
+}
+
 // ## Signing in
 
 test "a first line that doesn't sign in closes the connection, and nothing after it is run" {
@@ -33,6 +44,17 @@ test "a first line that doesn't sign in closes the connection, and nothing after
 
     sign_in_publisher("press")
     expect send("press", "PUBLISH a Fire") == "OK new"
+  })
+}
+
+test "a token works only for its own role" {
+  with_server(() => {
+    expect send("a", "PUBLISHER {token_of("ann")}") == "ERR denied"
+    expect send("b", "READER {token_of("press")}") == "ERR denied"
+    sign_in_reader("ann", "ann")
+    expect send("ann", "PUBLISH a Fire") == "ERR unknown"
+    sign_in_publisher("press")
+    expect send("press", "STATUS") == "ERR unknown"
   })
 }
 
@@ -101,5 +123,54 @@ test "when two publishers send one article at once, it's new to only one" {
     for i in 0..2 { sign_in_publisher("press-{i}") }
     replies = simulate(only: [], () => tasks.map_index(2, i => send("press-{i}", "PUBLISH a Fire")))
     expect replies.sorted() == ["OK new", "OK repeat"]
+  })
+}
+
+// ## Subscribing
+
+test "a subscription lasts until its reader ends it" {
+  with_server(() => {
+    subscribe("ann", "Fire at the mill")
+    expect send("ann", "WANT 25") == "OK"
+
+    power_loss()
+    start([])
+    sign_in_reader("later", "ann")
+    expect send("later", "STATUS") == "OK wanted=25 threshold=0.100000"
+    expect send("later", "SAMPLE Flood\nSUBSCRIBE 5") == "OK 1\nERR subscribed"
+    expect send("later", "UNSUBSCRIBE") == "OK"
+    for request in ["STATUS", "WANT 5", "UNSUBSCRIBE"] {
+      expect send("later", request) == "ERR unsubscribed"
+    }
+
+    // The sample is still waiting, since the first SUBSCRIBE was rejected.
+    expect send("later", "SUBSCRIBE 5\nSTATUS") == "OK\nOK wanted=5 threshold=0.100000"
+    expect send("later", "UNSUBSCRIBE\nSUBSCRIBE 5") == "OK\nERR empty"
+  })
+}
+
+test "a subscription needs 1 to 20 samples with words, and 1 to 1,000 wanted" {
+  with_server(() => {
+    sign_in_reader("ann", "ann")
+    expect send("ann", "SAMPLE ...\nSUBSCRIBE 10") == "ERR empty\nERR empty"
+    for count in 1..=20 { expect send("ann", "SAMPLE Fire") == "OK {count}" }
+
+    expect send("ann", "SAMPLE Fire") == "ERR full"
+    for wanted in ["", "0", "1001", "-1", "ten", "1 2", "99999999999999999999"] {
+      expect send("ann", "SUBSCRIBE {wanted}") == "ERR bad"
+    }
+
+    expect send("ann", "SUBSCRIBE 1000") == "OK"
+  })
+}
+
+test "when a reader subscribes on two connections at once, only one succeeds" {
+  with_server(() => {
+    for i in 0..2 { sign_in_reader("ann-{i}", "ann") }
+    replies = simulate(only: [], () => {
+      tasks.map_index(2, i => send("ann-{i}", "SAMPLE Fire\nSUBSCRIBE 10"))
+    })
+
+    expect replies.sorted() == ["OK 1\nERR subscribed", "OK 1\nOK"]
   })
 }

@@ -1,17 +1,21 @@
 // Parses the lines that clients send. README.md describes the protocol.
 import ./article { Clipping, Reference }
+import ./pace { Wanted }
 import ./rejection { Rejection }
 
 pub const max_sign_in_size = 1_024
 pub const max_line_size = "PUBLISH ".size + article.max_reference_size + 1 + article.max_text_size
 
-pub type SignIn = publisher(token: Text)
+pub type Role = publisher | reader
 pub type PublisherRequest = publish(Reference, Clipping)
+pub type ReaderRequest = sample(Clipping) | subscribe(Wanted) | unsubscribe | want(Wanted) | status
 
-pub fn parse_sign_in(line: [u8]) -> SignIn {
-  match split_command(line) {
-    ("PUBLISHER", token) => :publisher(token)
-    else => fail Rejection.denied
+// Returns the role that the client asks for, and its token.
+pub fn parse_sign_in(line: [u8]) -> (Role, Str)? {
+  match first_word(try line.utf8()) {
+    ("PUBLISHER", token) => (:publisher, token)
+    ("READER", token) => (:reader, token)
+    else => none
   }
 }
 
@@ -24,6 +28,19 @@ pub fn parse_publisher_request(line: [u8]) -> PublisherRequest {
     else => fail Rejection.unknown
   }
 }
+
+pub fn parse_reader_request(line: [u8]) -> ReaderRequest {
+  match split_command(line) {
+    ("SAMPLE", text) => :sample(valid(Clipping.of(text)))
+    ("SUBSCRIBE", wanted) => :subscribe(parse_wanted(wanted))
+    ("WANT", wanted) => :want(parse_wanted(wanted))
+    ("UNSUBSCRIBE", "") => :unsubscribe
+    ("STATUS", "") => :status
+    else => fail Rejection.unknown
+  }
+}
+
+fn parse_wanted(word: Str) -> Wanted { valid(Wanted.of(valid(word.parse_digits(10)))) }
 
 fn split_command(line: [u8]) -> (Str, Str) { first_word(valid(line.utf8())) }
 

@@ -1,5 +1,7 @@
 // The wording of the lines that the server sends.
 import error
+import ./pace { Pace }
+import ./profile { Score }
 import ./rejection { Rejection }
 
 // Returns the reply that `respond` gives, or the ERR line for its failure.
@@ -13,4 +15,14 @@ pub fn or_error(respond: fn() -> Text fails Rejection | error.Error) -> Text {
       }
     }
   }
+}
+
+pub fn status(pace: Pace) -> Text {
+  "OK wanted={pace.wanted} threshold={decimal(pace.threshold)}"
+}
+
+fn decimal(score: Score) -> Text {
+  require score >= 0
+
+  "{score / profile.perfect_score}.{(score % profile.perfect_score).zero_pad(6)}"
 }

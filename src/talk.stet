@@ -6,6 +6,7 @@ import server/config
 import server/listener
 import ./protocol
 import ./publisher
+import ./reader
 
 const sign_in_timeout = 30s
 const session_timeout = 1h  // A person may be typing the commands.
@@ -18,18 +19,20 @@ pub const options: listener.Options = listener.Options {
   memory_per_connection: 256 << 10,
 }
 
-pub data Tokens { publishers: config.Tokens }
+pub data Tokens { publishers: config.Tokens, readers: config.Tokens }
 
 // A first line that doesn't sign in closes the connection, since the client may be speaking some
 // other protocol.
 pub fn handle_connection(edit connection: listener.Connection, tokens: Tokens) {
   connection.mark_idle()
   line = connection.read_line(protocol.max_sign_in_size)
-  :publisher(token) = protocol.parse_sign_in(line) catch _ {
-    return connection.send("ERR denied\n")
+  (role, token) = protocol.parse_sign_in(line) else return connection.send("ERR denied\n")
+  known_tokens = match role {
+    :publisher => tokens.publishers
+    :reader => tokens.readers
   }
 
-  name = match auth_throttle.verify_token_text(connection.socket, token, tokens.publishers) {
+  name = match auth_throttle.verify_token_text(connection.socket, token, known_tokens) {
     :valid(owner) => owner
     :invalid => return connection.send("ERR denied\n")
     :try_later => return connection.send("BYE busy\n")
@@ -37,7 +40,10 @@ pub fn handle_connection(edit connection: listener.Connection, tokens: Tokens) {
 
   connection.send("OK {name}\n")
   connection.idle_timeout = session_timeout
-  publisher.serve(edit connection)
+  match role {
+    :publisher => publisher.serve(edit connection)
+    :reader => reader.serve(edit connection, name)
+  }
 }
 
 pub fn send_goodbye(socket: net.Conn, reason: listener.EndReason) {
