@@ -1,4 +1,5 @@
 // What a publisher sends: an article's reference and its text.
+import ./terms { Terms }
 
 pub const max_reference_size = 200
 pub const max_text_size = 100_000  // A whole broadsheet page is about 60 KB.
@@ -17,4 +18,7 @@ fn is_control(c: Char) -> Bool {
   c != '\t' and c is '\u{0}'..='\u{1f}' | '\u{7f}'..='\u{9f}' | '\u{2028}' | '\u{2029}'
 }
 
-pub data Article { text: Clipping }
+// The terms are saved too, so that they stay the same if the splitting of words ever changes.
+pub data Article { text: Clipping, terms: Terms }
+
+pub fn Article.new(text: Clipping) -> Article { Article { text, terms: terms.of(text) } }

@@ -136,7 +136,7 @@ test "a subscription lasts until its reader ends it" {
     power_loss()
     start([])
     sign_in_reader("later", "ann")
-    expect send("later", "STATUS") == "OK wanted=25 threshold=0.100000"
+    expect send("later", "STATUS") == "OK wanted=25 threshold=0.100000 matched=0"
     expect send("later", "SAMPLE Flood\nSUBSCRIBE 5") == "OK 1\nERR subscribed"
     expect send("later", "UNSUBSCRIBE") == "OK"
     for request in ["STATUS", "WANT 5", "UNSUBSCRIBE"] {
@@ -144,7 +144,7 @@ test "a subscription lasts until its reader ends it" {
     }
 
     // The sample is still waiting, since the first SUBSCRIBE was rejected.
-    expect send("later", "SUBSCRIBE 5\nSTATUS") == "OK\nOK wanted=5 threshold=0.100000"
+    expect send("later", "SUBSCRIBE 5\nSTATUS") == "OK\nOK wanted=5 threshold=0.100000 matched=0"
     expect send("later", "UNSUBSCRIBE\nSUBSCRIBE 5") == "OK\nERR empty"
   })
 }
@@ -172,5 +172,18 @@ test "when a reader subscribes on two connections at once, only one succeeds" {
     })
 
     expect replies.sorted() == ["OK 1\nERR subscribed", "OK 1\nOK"]
+  })
+}
+
+// ## Matching
+
+test "each new article moves every threshold, and a repeat moves none" {
+  with_server(() => {
+    subscribe("ann", "Fire")
+    subscribe("bo", "Flood")
+    sign_in_publisher("press")
+    expect send("press", "PUBLISH a Fire\nPUBLISH a Fire") == "OK new\nOK repeat"
+    expect send("ann", "STATUS") == "OK wanted=10 threshold=0.104950 matched=1"
+    expect send("bo", "STATUS") == "OK wanted=10 threshold=0.099950 matched=0"
   })
 }

@@ -1,6 +1,7 @@
 // The session of a publisher that has signed in.
 import server/listener
 import server/rules
+import ./article { Article }
 import ./protocol
 import ./replies
 import ./state { database }
@@ -16,6 +17,7 @@ pub fn serve(edit connection: listener.Connection) {
 
 fn respond(line: [u8]) -> Text {
   :publish(reference, text) = protocol.parse_publisher_request(line)
-  publication = database.change(rules.no_caller(), (state, _) => state.publish(reference, text))
+  article = Article(text)
+  publication = database.change(rules.no_caller(), (state, _) => state.publish(reference, article))
   "OK {publication.name}"
 }

@@ -33,7 +33,10 @@ fn Session.respond(edit self, line: [u8]) -> Text {
     :subscribe(wanted) => @subscribe(wanted)
     :unsubscribe => save(state => state.unsubscribe(@reader))
     :want(wanted) => save(state => state.set_wanted(@reader, wanted))
-    :status => replies.status(database.state().pace(@reader))
+    :status => {
+      state = database.state()
+      replies.status(state.pace(@reader), state.mailbox(@reader))
+    }
   }
 }
 

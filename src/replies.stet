@@ -1,5 +1,6 @@
 // The wording of the lines that the server sends.
 import error
+import ./mailbox { Mailbox }
 import ./pace { Pace }
 import ./profile { Score }
 import ./rejection { Rejection }
@@ -17,8 +18,8 @@ pub fn or_error(respond: fn() -> Text fails Rejection | error.Error) -> Text {
   }
 }
 
-pub fn status(pace: Pace) -> Text {
-  "OK wanted={pace.wanted} threshold={decimal(pace.threshold)}"
+pub fn status(pace: Pace, mailbox: Mailbox) -> Text {
+  "OK wanted={pace.wanted} threshold={decimal(pace.threshold)} matched={mailbox.matched}"
 }
 
 fn decimal(score: Score) -> Text {

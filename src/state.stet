@@ -1,21 +1,29 @@
 // The stored data, and the rules that every change to it has to follow.
 import server/saved_state
 import server/store
-import ./article { Article, Clipping, Reference }
+import ./article { Article, Reference }
+import ./mailbox { Delivery, Mailbox, Number }
 import ./pace { Pace, Wanted }
 import ./profile { Profile }
 import ./rejection { Rejection }
+import ./terms { Terms }
+
+const words_per_delivery = 5
 
 // The name that goes with a reader's token.
 pub type Reader = Text
 
 pub type State {
   articles: store.Table<Reference, Article, store.OnDisk> = store.Table(),
+  articles_with_word: store.Table<Text, Int, store.OnDisk> = store.Table(),
 
   // A subscription is a row in each of these. They're apart because a profile is large, and every
   // article rewrites every pace.
   profiles: store.Table<Reader, Profile> = store.Table(),
   paces: store.Table<Reader, Pace> = store.Table(),
+
+  mailboxes: store.Table<Reader, Mailbox> = store.Table(),
+  deliveries: store.Table<(Reader, Number), Delivery, store.OnDisk> = store.Table(),
 }
 
 pub State is store.Tables
@@ -27,6 +35,30 @@ pub State is saved_state.Stored {
   fn rules(before: State, after: State, edit tx: saved_state.Tx) {
     articles_are_fixed = after.articles.all_old_rows(before.articles, _ => false)
     tx.guard_rule("an article is never changed or removed", articles_are_fixed)
+
+    deliveries_are_fixed = after.deliveries.all_old_rows(before.deliveries, _ => false)
+    tx.guard_rule("a delivery is never changed or removed", deliveries_are_fixed)
+
+    thresholds_are_met = after.deliveries.all_changes(before.deliveries, ((reader, _), _, row) => {
+      row is some(delivery)
+        and before.paces.get(reader) is some(pace)
+        and delivery.threshold == pace.threshold
+        and delivery.score >= pace.threshold
+    })
+
+    tx.guard_rule("a delivery met its reader's threshold", thresholds_are_met)
+
+    // Only one number can be the next, so a change makes at most one delivery to a reader.
+    are_first_deliveries = after.deliveries.all_changes(
+      before.deliveries,
+      ((reader, number), _, row) => {
+        row is some(delivery)
+          and number - 1 == before.mailbox(reader).matched
+          and after.articles.has(delivery.article)
+          and not before.articles.has(delivery.article)
+      },
+    )
+    tx.guard_rule("an article is matched once to a reader, as it's published", are_first_deliveries)
   }
 }
 
@@ -57,12 +89,45 @@ pub fn State.pace(self, reader: Reader) -> Pace {
 pub type Publication = new | repeat
 
 // A repeat changes nothing, so a publisher that got no reply can safely send an article again.
-pub fn State.publish(edit self, reference: Reference, text: Clipping) -> Publication {
+pub fn State.publish(edit self, reference: Reference, article: Article) -> Publication {
   if @articles.get(reference) is some(earlier) {
-    if earlier.text != text { fail Rejection.conflict }
+    if earlier.text != article.text { fail Rejection.conflict }
     return :repeat
   }
 
-  @articles.insert(reference, Article { text })
+  @articles.insert(reference, article)
+  for word, _ in article.terms {
+    @articles_with_word.put(word, (@articles_with_word.get(word) else 0) + 1)
+  }
+
+  weighted = @weighted_by_rarity(article.terms)
+  for reader in @paces.all().keys() { @offer(reader, reference, weighted) }
+
   :new
 }
+
+fn State.weighted_by_rarity(self, plain: Terms) -> Terms {
+  articles = @articles.size()
+  terms.weighted_by(plain, word => terms.rarity(@articles_with_word.get(word) else 0, articles))
+}
+
+// Delivers a new article to a subscriber if it meets their threshold.
+fn State.offer(edit self, reader: Reader, article: Reference, weighted: Terms) {
+  score = @profiles.read(reader, profile => profile.score(weighted))
+    else panic("a subscriber has a profile")
+  var pace = @paces.get(reader) else panic("a subscriber has a pace")
+  threshold = pace.threshold
+  is_delivered = pace.admit(score)
+  @paces.put(reader, pace)
+  if not is_delivered { return }
+
+  words = @profiles.read(reader, profile => profile.strongest_words(weighted, words_per_delivery))
+    else panic("a subscriber has a profile")
+  var mailbox = @mailbox(reader)
+  @deliveries.insert((reader, mailbox.add()), Delivery { article, score, threshold, words })
+  @mailboxes.put(reader, mailbox)
+}
+
+// ## Deliveries
+
+pub fn State.mailbox(self, reader: Reader) -> Mailbox { @mailboxes.get(reader) else Mailbox() }

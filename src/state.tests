@@ -1,0 +1,87 @@
+import ./article { Clipping }
+import ./profile { Score }
+
+fn State.subscribe_to(edit self, reader: Reader, sample: Str) {
+  @subscribe(reader, Profile([terms.of(sample)]), 10)
+}
+
+fn State.print(edit self, reference: Reference, text: Clipping) {
+  expect @publish(reference, Article(text)) == :new
+}
+
+test "an article matches by its rare words, and not by its common ones" {
+  var state = State {}
+  for day in 0..20 {
+    state.print("filler-{day}", "The report of the day {day} in the town")
+  }
+
+  state.subscribe_to("ann", "The report of the cholera in the town")
+  state.print("fair", "The report of the fair in the town")
+  state.print("cholera", "Cholera spreads by the docks")
+
+  expect state.deliveries.all().keys() == [("ann", 1)]
+  delivery = state.deliveries.get(("ann", 1)) else panic("it's listed")
+  expect delivery.article == "cholera" and delivery.words == ["cholera", "the"]
+  expect delivery.threshold == 99_950
+}
+
+test "an article with no words matches nobody" {
+  var state = State {}
+  state.subscribe_to("ann", "Fire")
+  state.print("rule", "* * *")
+  expect state.mailbox("ann").matched == 0
+}
+
+test "only those who are subscribed when an article is published can get it" {
+  var state = State {}
+  state.subscribe_to("ann", "Fire")
+  state.print("a", "Fire")
+  state.unsubscribe("ann")
+  state.subscribe_to("bo", "Fire")
+  state.print("b", "Fire")
+  state.subscribe_to("ann", "Fire")
+  state.print("c", "Fire")
+  expect state.deliveries.all()
+      .to_list()
+      .map(((key, delivery)) => "{key.0} {key.1} {delivery.article}")
+    == ["ann 1 a", "ann 2 c", "bo 1 b", "bo 2 c"]
+}
+
+// ## Breaking each rule on purpose, which the commands never do
+
+// Returns whether the rules allow this edit, once Ann has been matched with the article "old".
+fn is_allowed(make_edit: fn(edit State)) -> Bool {
+  var before = State {}
+  before.subscribe_to("ann", "Fire")
+  before.print("old", "Fire")
+
+  var after = copy before, tx = saved_state.fake_tx("", Moment.epoch())
+  make_edit(edit after)
+  saved_state.run_rules(before, after, edit tx)
+  tx.broken_rule is none
+}
+
+const threshold = 104_950  // Ann's, after one delivery
+
+fn State.forge(edit self, number: Number, article: Reference, score: Score) {
+  @articles.put("new", Article("Fire"))
+  @deliveries.put(("ann", number), Delivery { article, score, threshold, words: [] })
+}
+
+test "a delivery has to meet the threshold" {
+  expect is_allowed(state => state.forge(2, "new", threshold))
+  expect not is_allowed(state => state.forge(2, "new", threshold - 1))
+}
+
+test "an article can't be matched twice" {
+  expect not is_allowed(state => state.forge(2, "old", threshold))
+  expect not is_allowed(state => {
+    state.forge(2, "new", threshold)
+    state.forge(3, "new", threshold)
+  })
+}
+
+test "articles and deliveries are permanent" {
+  expect not is_allowed(state => state.articles.remove("old"))
+  expect not is_allowed(state => state.deliveries.remove(("ann", 1)))
+}
