@@ -1,6 +1,8 @@
 // These tests run the real main on a simulated network, disk and clock.
 import tasks
-import server/scenarios { power_loss, send_sigterm, set_disk_fault, start, write_bytes }
+import server/scenarios {
+  close, power_loss, send_sigterm, set_disk_fault, start, wait, write_bytes,
+}
 
 with scenarios
 
@@ -18,6 +20,8 @@ fn exchange(connection: Str, bytes: [u8]) -> Text {
 }
 
 fn send(connection: Str, request: Str) -> Text { exchange(connection, "{request}\n") }
+
+fn receive(connection: Str) -> Text { exchange(connection, "") }
 
 fn sign_in_publisher(connection: Str) {
   expect send(connection, "PUBLISHER {token_of("press")}") == "OK press"
@@ -62,7 +66,7 @@ test "a shutdown says goodbye to an idle client" {
   with_server(() => {
     sign_in_publisher("press")
     send_sigterm()
-    expect exchange("press", "") == "BYE shutdown"
+    expect receive("press") == "BYE shutdown"
   })
 }
 
@@ -136,7 +140,7 @@ test "a subscription lasts until its reader ends it" {
     power_loss()
     start([])
     sign_in_reader("later", "ann")
-    expect send("later", "STATUS") == "OK wanted=25 threshold=0.100000 matched=0"
+    expect send("later", "STATUS") == "OK wanted=25 threshold=0.100000 matched=0 sent=0"
     expect send("later", "SAMPLE Flood\nSUBSCRIBE 5") == "OK 1\nERR subscribed"
     expect send("later", "UNSUBSCRIBE") == "OK"
     for request in ["STATUS", "WANT 5", "UNSUBSCRIBE"] {
@@ -144,7 +148,8 @@ test "a subscription lasts until its reader ends it" {
     }
 
     // The sample is still waiting, since the first SUBSCRIBE was rejected.
-    expect send("later", "SUBSCRIBE 5\nSTATUS") == "OK\nOK wanted=5 threshold=0.100000 matched=0"
+    expect send("later", "SUBSCRIBE 5\nSTATUS")
+      == "OK\nOK wanted=5 threshold=0.100000 matched=0 sent=0"
     expect send("later", "UNSUBSCRIBE\nSUBSCRIBE 5") == "OK\nERR empty"
   })
 }
@@ -183,7 +188,204 @@ test "each new article moves every threshold, and a repeat moves none" {
     subscribe("bo", "Flood")
     sign_in_publisher("press")
     expect send("press", "PUBLISH a Fire\nPUBLISH a Fire") == "OK new\nOK repeat"
-    expect send("ann", "STATUS") == "OK wanted=10 threshold=0.104950 matched=1"
-    expect send("bo", "STATUS") == "OK wanted=10 threshold=0.099950 matched=0"
+    expect send("ann", "STATUS") == "OK wanted=10 threshold=0.104950 matched=1 sent=0"
+    expect send("bo", "STATUS") == "OK wanted=10 threshold=0.099950 matched=0 sent=0"
+  })
+}
+
+// ## Following
+
+fn publish_fires(count: Int) {
+  sign_in_publisher("press")
+  for i in 1..=count { expect send("press", "PUBLISH fire-{i} Fire") == "OK new" }
+}
+
+// The number of each MATCH line.
+fn numbers_in(lines: Str) -> List<Int> {
+  lines.lines().filter_map(line => (try line.strip_prefix("MATCH ")).cut(' ').0.to_int())
+}
+
+test "a follower is sent each match as it's published, with the words that counted most" {
+  with_server(() => {
+    subscribe("ann", "Fire at the cotton mill")
+    expect send("ann", "FOLLOW") == "OK 0"
+    sign_in_publisher("press")
+    expect send("press", "PUBLISH p1 Wheat prices\nPUBLISH p2 Mill fire! Fire!") == "OK new\nOK new"
+    expect receive("ann") == "MATCH 1 p2 0.612440 0.099950 fire,mill Mill fire! Fire!"
+    expect send("ann", "READ 1") == "OK 1 p2 0.612440 0.099950 fire,mill Mill fire! Fire!"
+
+    // Only a follower may stay silent for over an hour.
+    wait(3h, jumps: 10)
+    expect receive("press") == "BYE idle"
+    sign_in_publisher("later")
+    expect send("later", "PUBLISH p3 Cotton") == "OK new"
+    expect receive("ann") == "MATCH 2 p3 0.447200 0.104900 cotton Cotton"
+  })
+}
+
+test "matches wait for a reader who's away, and don't come again after a restart" {
+  with_server(() => {
+    subscribe("ann", "Fire")
+    close("ann")
+    publish_fires(20)
+    sign_in_reader("ann", "ann")
+    expect numbers_in(send("ann", "FOLLOW")) == List.filled_by(20, i => i + 1)
+
+    power_loss()
+    start([])
+    sign_in_reader("later", "ann")
+    expect send("later", "FOLLOW") == "OK 20"
+  })
+}
+
+test "a reader can read only their own deliveries, once they've been sent" {
+  with_server(() => {
+    subscribe("ann", "Fire")
+    subscribe("bo", "Flood")
+    publish_fires(1)
+    expect send("ann", "READ 1") == "ERR missing"
+    expect numbers_in(send("ann", "FOLLOW")) == [1]
+    expect send("ann", "READ 0\nREAD 2\nREAD x") == "ERR missing\nERR missing\nERR bad"
+    expect send("bo", "FOLLOW\nREAD 1") == "OK 0\nERR missing"
+  })
+}
+
+test "a reader's newest follower takes over" {
+  with_server(() => {
+    subscribe("ann", "Fire")
+    expect send("ann", "FOLLOW") == "OK 0"
+    sign_in_reader("laptop", "ann")
+    expect send("laptop", "FOLLOW") == "OK 0"
+    publish_fires(1)
+    expect receive("ann") == "BYE replaced"
+    expect numbers_in(receive("laptop")) == [1]
+  })
+}
+
+test "when two connections follow while articles arrive, each match goes to just one" {
+  with_server(() => {
+    subscribe("ann", "Fire")
+    publish_fires(10)
+    for name in ["desk", "laptop"] { sign_in_reader(name, "ann") }
+    (desk, laptop, _) = simulate(
+      only: [],
+      () => tasks.all(
+        () => send("desk", "FOLLOW"),
+        () => send("laptop", "FOLLOW"),
+        () => send("press", "PUBLISH a Fire\nPUBLISH b Fire"),
+      ),
+    )
+
+    // `send` returns at the first pause, so more may still come.
+    heard = [desk, receive("desk"), laptop, receive("laptop")]
+    expect heard.flat_map(lines => numbers_in(lines)).sorted() == List.filled_by(12, i => i + 1)
+  })
+}
+
+test "a follower who stops reading holds up nobody, and misses nothing" {
+  with_server(() => {
+    for name in ["ann", "bo"] {
+      subscribe(name, "Fire")
+      expect send(name, "FOLLOW") == "OK 0"
+    }
+
+    sign_in_publisher("press")
+    for i in 1..=12 {
+      expect send("press", "PUBLISH fire-{i} Fire{" ".repeat(20_000)}") == "OK new"
+      expect numbers_in(receive("bo")) == [i]
+    }
+
+    expect numbers_in(receive("ann")) == List.filled_by(12, i => i + 1)
+  })
+}
+
+test "a shutdown waits for a delivery that's being saved as sent" {
+  with_server(() => {
+    subscribe("ann", "Fire")
+    expect send("ann", "FOLLOW") == "OK 0"
+    sign_in_publisher("press")
+    set_disk_fault(:slow(1s))
+    expect send("press", "PUBLISH a Fire") == "OK new"
+    send_sigterm()
+    expect receive("ann") == "MATCH 1 a 1.000000 0.100000 fire Fire\nBYE shutdown"
+  })
+}
+
+test "whatever fails, a match is kept, and isn't sent twice" {
+  with_server(() => {
+    subscribe("ann", "Fire")
+    expect send("ann", "FOLLOW") == "OK 0"
+    sign_in_publisher("press")
+    (reply, early) = simulate(() => (send("press", "PUBLISH a Fire"), receive("ann")))
+
+    sign_in_publisher("retry")
+    retry = send("retry", "PUBLISH a Fire")
+    expect retry == "OK repeat" or (retry == "OK new" and reply != "OK new")
+
+    sign_in_reader("later", "ann")
+    late = send("later", "FOLLOW")
+    arrivals = [early, receive("ann"), late].flat_map(lines => numbers_in(lines))
+    expect arrivals == [1] or (arrivals.is_empty() and late == "OK 1")
+    expect send("later", "READ 1") == "OK 1 a 1.000000 0.100000 fire Fire"
+    expect send("later", "STATUS") == "OK wanted=10 threshold=0.104950 matched=1 sent=1"
+  })
+}
+
+// ## Marking
+
+test "marks change what their reader is sent, and nobody else" {
+  with_server(() => {
+    for name in ["ann", "bo"] {
+      subscribe(name, "Cholera")
+      expect send(name, "FOLLOW") == "OK 0"
+    }
+
+    sign_in_publisher("press")
+    expect send("press", "PUBLISH a Cholera and miasma") == "OK new"
+    for name in ["ann", "bo"] { expect numbers_in(receive(name)) == [1] }
+
+    expect send("ann", "MARK 1 useful") == "OK"
+    expect send("press", "PUBLISH b Miasma") == "OK new"
+    expect receive("ann") == "MATCH 2 b 0.288650 0.104950 miasma Miasma"
+    expect receive("bo") == ""
+
+    expect send("ann", "UNMARK 1") == "OK"
+    expect send("press", "PUBLISH c Miasma") == "OK new"
+    expect receive("ann") == ""
+  })
+}
+
+test "a mark can be repeated, changed or taken back, but only on a delivery that was sent" {
+  with_server(() => {
+    subscribe("ann", "Fire")
+    publish_fires(3)
+    expect send("ann", "MARK 1 useful\nUNMARK 1\nMARKS") == "ERR missing\nERR missing\nOK"
+    expect numbers_in(send("ann", "FOLLOW")) == [1, 2, 3]
+    expect send("ann", "MARK 1\nMARK 1 good\nMARK 4 useful") == "ERR bad\nERR bad\nERR missing"
+    for request in [
+      "MARK 3 useful", "MARK 3 useful", "MARK 1 useful", "MARK 1 useless", "UNMARK 2",
+    ] {
+      expect send("ann", request) == "OK"
+    }
+
+    power_loss()
+    start([])
+    sign_in_reader("later", "ann")
+    expect send("later", "MARKS") == "OK 1=useless 3=useful"
+    expect send("later", "UNSUBSCRIBE\nMARK 2 useful") == "OK\nERR unsubscribed"
+    expect send("later", "SAMPLE Fire\nSUBSCRIBE 10\nMARKS") == "OK 1\nOK\nOK"
+  })
+}
+
+test "marks that are made at once are all kept" {
+  with_server(() => {
+    subscribe("ann", "Fire")
+    publish_fires(3)
+    expect numbers_in(send("ann", "FOLLOW")) == [1, 2, 3]
+    for i in 0..3 { sign_in_reader("ann-{i}", "ann") }
+    replies =
+      simulate(only: [], () => tasks.map_index(3, i => send("ann-{i}", "MARK {i + 1} useful")))
+    expect replies == ["OK", "OK", "OK"]
+    expect send("ann", "MARKS") == "OK 1=useful 2=useful 3=useful"
   })
 }

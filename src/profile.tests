@@ -19,3 +19,49 @@ test "no score is over the perfect one" (sample: Text, article: Text) {
   expect profile_of([sample]).score(terms.of(article)) <= perfect_score
   expect profile_of([sample]).score(terms.of(sample)) <= perfect_score
 }
+
+test "a useful mark brings in new words, and a useless one counts against its words" {
+  var profile = profile_of(["cholera", "cholera"])
+  profile.mark(1, terms.of("miasma"), :useful)
+  expect profile.score(terms.of("miasma")) == 333_333
+
+  profile.mark(2, terms.of("tonic"), :useless)
+  expect profile.score(terms.of("tonic")) == -333_333
+  expect profile.score(terms.of("cholera")) == 666_666
+  expect profile.strongest_words(terms.of("cholera tonic"), 5) == ["cholera"]
+}
+
+test "useless marks take away at most half of a sample's score" {
+  var profile = profile_of(["cholera"])
+  for number in 1..=100 { profile.mark(number, terms.of("cholera"), :useless) }
+
+  expect profile.score(terms.of("cholera")) == 500_000
+}
+
+const delivered = ["fire at the mill", "the mill, the mill", "flood", "fire at the mill"]
+
+type Index = Int where 0 <= it < 4
+type Step = mark(Index, Verdict) | unmark(Index)
+
+test "after any marks and unmarks, a profile is what the remaining marks give" (steps: List<Step>) {
+  var profile = profile_of(["the fire"]), remaining = List<Verdict?>.filled(delivered.size, none)
+  for step in steps {
+    match step {
+      :mark(index, verdict) => {
+        profile.mark(index, terms.of(delivered[index]), verdict)
+        remaining[index] = verdict
+      }
+      :unmark(index) => {
+        profile.unmark(index, terms.of(delivered[index]))
+        remaining[index] = none
+      }
+    }
+
+    var fresh = profile_of(["the fire"])
+    for index, mark in remaining {
+      if mark is some(verdict) { fresh.mark(index, terms.of(delivered[index]), verdict) }
+    }
+
+    expect profile == fresh
+  }
+}

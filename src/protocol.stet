@@ -1,6 +1,8 @@
 // Parses the lines that clients send. README.md describes the protocol.
 import ./article { Clipping, Reference }
+import ./mailbox { Number }
 import ./pace { Wanted }
+import ./profile { Verdict }
 import ./rejection { Rejection }
 
 pub const max_sign_in_size = 1_024
@@ -8,7 +10,18 @@ pub const max_line_size = "PUBLISH ".size + article.max_reference_size + 1 + art
 
 pub type Role = publisher | reader
 pub type PublisherRequest = publish(Reference, Clipping)
-pub type ReaderRequest = sample(Clipping) | subscribe(Wanted) | unsubscribe | want(Wanted) | status
+
+pub type ReaderRequest =
+  | sample(Clipping)
+  | subscribe(Wanted)
+  | unsubscribe
+  | want(Wanted)
+  | status
+  | follow
+  | reread(Number)
+  | mark(Number, Verdict)
+  | unmark(Number)
+  | marks
 
 // Returns the role that the client asks for, and its token.
 pub fn parse_sign_in(line: [u8]) -> (Role, Str)? {
@@ -36,11 +49,21 @@ pub fn parse_reader_request(line: [u8]) -> ReaderRequest {
     ("WANT", wanted) => :want(parse_wanted(wanted))
     ("UNSUBSCRIBE", "") => :unsubscribe
     ("STATUS", "") => :status
+    ("FOLLOW", "") => :follow
+    ("READ", number) => :reread(parse_number(number))
+    ("MARK", arguments) => {
+      (number, verdict) = first_word(arguments)
+      :mark(parse_number(number), valid(Verdict.from_name(verdict)))
+    }
+    ("UNMARK", number) => :unmark(parse_number(number))
+    ("MARKS", "") => :marks
     else => fail Rejection.unknown
   }
 }
 
-fn parse_wanted(word: Str) -> Wanted { valid(Wanted.of(valid(word.parse_digits(10)))) }
+fn parse_wanted(word: Str) -> Wanted { valid(Wanted.of(parse_number(word))) }
+
+fn parse_number(word: Str) -> Int { valid(Int.of(valid(word.parse_digits(10)))) }
 
 fn split_command(line: [u8]) -> (Str, Str) { first_word(valid(line.utf8())) }
 

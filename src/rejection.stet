@@ -4,6 +4,7 @@ pub type Rejection =
   | bad           // An argument is missing, malformed or out of range.
   | conflict      // Another text was already published under that reference.
   | empty         // A sample has no words, or there are no samples to subscribe with.
-  | full          // There are too many samples.
+  | full          // There are too many samples, or the profile would be over its quota.
   | subscribed    // The reader already has a subscription.
   | unsubscribed  // The reader has no subscription.
+  | missing       // The reader hasn't been sent a delivery with that number.

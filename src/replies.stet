@@ -1,8 +1,8 @@
 // The wording of the lines that the server sends.
 import error
-import ./mailbox { Mailbox }
+import ./mailbox { Letter, Mailbox }
 import ./pace { Pace }
-import ./profile { Score }
+import ./profile { Profile, Score }
 import ./rejection { Rejection }
 
 // Returns the reply that `respond` gives, or the ERR line for its failure.
@@ -19,7 +19,20 @@ pub fn or_error(respond: fn() -> Text fails Rejection | error.Error) -> Text {
 }
 
 pub fn status(pace: Pace, mailbox: Mailbox) -> Text {
-  "OK wanted={pace.wanted} threshold={decimal(pace.threshold)} matched={mailbox.matched}"
+  counts = "matched={mailbox.matched} sent={mailbox.sent}"
+  "OK wanted={pace.wanted} threshold={decimal(pace.threshold)} {counts}"
+}
+
+pub fn marks(profile: Profile) -> Text {
+  in_order = profile.marks.entry_list().sorted_by(mark => mark.key)
+  "OK{in_order.map(mark => " {mark.key}={mark.value.name}").join("")}"
+}
+
+// What follows MATCH, or the OK of a READ.
+pub fn describe(letter: Letter) -> Text {
+  Letter { number, delivery, text } = letter
+  scores = "{decimal(delivery.score)} {decimal(delivery.threshold)}"
+  "{number} {delivery.article} {scores} {delivery.words.join(",")} {text}"
 }
 
 fn decimal(score: Score) -> Text {

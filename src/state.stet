@@ -2,13 +2,14 @@
 import server/saved_state
 import server/store
 import ./article { Article, Reference }
-import ./mailbox { Delivery, Mailbox, Number }
+import ./mailbox { Delivery, Follower, Letter, Mailbox, Number }
 import ./pace { Pace, Wanted }
-import ./profile { Profile }
+import ./profile { Profile, Verdict }
 import ./rejection { Rejection }
 import ./terms { Terms }
 
 const words_per_delivery = 5
+const letters_per_batch = 8  // This is as many as one crash can keep from being sent.
 
 // The name that goes with a reader's token.
 pub type Reader = Text
@@ -59,6 +60,13 @@ pub State is saved_state.Stored {
       },
     )
     tx.guard_rule("an article is matched once to a reader, as it's published", are_first_deliveries)
+
+    counts_only_rise = after.mailboxes.all_changes(before.mailboxes, (reader, _, row) => {
+      earlier = before.mailbox(reader)
+      row is some(later) and later.matched >= earlier.matched and later.sent >= earlier.sent
+    })
+
+    tx.guard_rule("a delivery that was sent stays sent", counts_only_rise)
   }
 }
 
@@ -66,6 +74,7 @@ pub State is saved_state.Stored {
 
 pub fn State.subscribe(edit self, reader: Reader, profile: Profile, wanted: Wanted) {
   if @profiles.has(reader) { fail Rejection.subscribed }
+  if not profile.is_within_quota() { fail Rejection.full }
   @profiles.put(reader, profile)
   @paces.put(reader, Pace(wanted))
 }
@@ -82,6 +91,25 @@ pub fn State.set_wanted(edit self, reader: Reader, wanted: Wanted) {
 
 pub fn State.pace(self, reader: Reader) -> Pace {
   @paces.get(reader) else fail Rejection.unsubscribed
+}
+
+pub fn State.profile(self, reader: Reader) -> Profile {
+  @profiles.get(reader) else fail Rejection.unsubscribed
+}
+
+// ## Marks
+
+pub fn State.mark(edit self, reader: Reader, number: Number, verdict: Verdict) {
+  var profile = @profile(reader)
+  profile.mark(number, @sent_terms(reader, number), verdict)
+  if not profile.is_within_quota() { fail Rejection.full }
+  @profiles.put(reader, profile)
+}
+
+pub fn State.unmark(edit self, reader: Reader, number: Number) {
+  var profile = @profile(reader)
+  profile.unmark(number, @sent_terms(reader, number))
+  @profiles.put(reader, profile)
 }
 
 // ## Publishing
@@ -131,3 +159,49 @@ fn State.offer(edit self, reader: Reader, article: Reference, weighted: Terms) {
 // ## Deliveries
 
 pub fn State.mailbox(self, reader: Reader) -> Mailbox { @mailboxes.get(reader) else Mailbox() }
+
+// Makes the caller the reader's only follower. Also returns how many deliveries were sent before.
+pub fn State.follow(edit self, reader: Reader) -> (Follower, Int) {
+  var mailbox = @mailbox(reader)
+  follower = mailbox.follow()
+  @mailboxes.put(reader, mailbox)
+  (follower, mailbox.sent)
+}
+
+// Counts the next few deliveries as sent, and returns them. Returns none if there's a newer
+// follower.
+pub fn State.take_unsent(edit self, reader: Reader, follower: Follower) -> List<Letter>? {
+  var mailbox = @mailbox(reader)
+  if mailbox.follower != follower { return none }
+  numbers = mailbox.take_unsent(letters_per_batch)
+  @mailboxes.put(reader, mailbox)
+  numbers.map(number => @letter(reader, number))
+}
+
+pub fn State.sent_letter(self, reader: Reader, number: Number) -> Letter {
+  @check_sent(reader, number)
+  @letter(reader, number)
+}
+
+fn State.sent_terms(self, reader: Reader, number: Number) -> Terms {
+  @check_sent(reader, number)
+  @article_of(@delivery(reader, number)).terms
+}
+
+// A delivery that's still waiting can't be seen, or it would arrive again when it's sent.
+fn State.check_sent(self, reader: Reader, number: Number) {
+  if not (1 <= number <= @mailbox(reader).sent) { fail Rejection.missing }
+}
+
+fn State.letter(self, reader: Reader, number: Number) -> Letter {
+  delivery = @delivery(reader, number)
+  Letter { number, delivery, text: @article_of(delivery).text }
+}
+
+fn State.delivery(self, reader: Reader, number: Number) -> Delivery {
+  @deliveries.get((reader, number)) else panic("deliveries are numbered with no gaps")
+}
+
+fn State.article_of(self, delivery: Delivery) -> Article {
+  @articles.get(delivery.article) else panic("an article is never removed")
+}

@@ -47,6 +47,31 @@ test "only those who are subscribed when an article is published can get it" {
     == ["ann 1 a", "ann 2 c", "bo 1 b", "bo 2 c"]
 }
 
+test "a profile can't grow past its quota, and a mark can still be taken back" {
+  words = Terms.of(List.filled_by(249_996, i => i), i => ("word{i}", 1))
+  var state = State {}
+  state.subscribe("ann", Profile([words]), 10)
+  state.print("a", "Fire at dawn")
+  state.print("b", "Fire")
+  var mailbox = Mailbox()
+  for article in ["a", "b"] {
+    state.deliveries.insert(("ann", mailbox.add()), Delivery {
+      article,
+      score: 0,
+      threshold: 0,
+      words: [],
+    })
+  }
+
+  _ = mailbox.take_unsent(2)
+  state.mailboxes.put("ann", mailbox)
+
+  state.mark("ann", 1, :useful)
+  expect state.mark("ann", 2, :useful) fails Rejection.full
+  state.unmark("ann", 1)
+  state.mark("ann", 2, :useful)
+}
+
 // ## Breaking each rule on purpose, which the commands never do
 
 // Returns whether the rules allow this edit, once Ann has been matched with the article "old".
@@ -79,6 +104,11 @@ test "an article can't be matched twice" {
     state.forge(2, "new", threshold)
     state.forge(3, "new", threshold)
   })
+}
+
+test "a mailbox's counts can't go back" {
+  expect not is_allowed(state => state.mailboxes.put("ann", Mailbox()))
+  expect not is_allowed(state => state.mailboxes.remove("ann"))
 }
 
 test "articles and deliveries are permanent" {
