@@ -355,6 +355,21 @@ test "marks change what their reader is sent, and nobody else" {
   })
 }
 
+test "PROFILE shows a mark's effect, and that taking it back undoes it" {
+  with_server(() => {
+    subscribe("ann", "The cholera")
+    sign_in_publisher("press")
+    expect send("press", "PUBLISH a The fair\nPUBLISH b The cholera miasma") == "OK new\nOK new"
+    expect numbers_in(send("ann", "FOLLOW")) == [1, 2]
+
+    unmarked = "OK cholera=0.490 the=0.129"
+    expect send("ann", "PROFILE") == unmarked
+    expect send("ann", "MARK 2 useful\nPROFILE") == "OK\nOK cholera=0.445 miasma=0.200 the=0.117"
+    expect send("ann", "MARK 2 useless\nPROFILE") == "OK\nOK cholera=0.290 the=0.076"
+    expect send("ann", "UNMARK 2\nPROFILE") == "OK\n{unmarked}"
+  })
+}
+
 test "a mark can be repeated, changed or taken back, but only on a delivery that was sent" {
   with_server(() => {
     subscribe("ann", "Fire")

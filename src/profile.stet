@@ -100,3 +100,18 @@ pub fn Profile.strongest_words(self, article: Terms, count: Size) -> List<Text> 
   ranked.sort()
   ranked.first_items(count).map(((_, word)) => word)
 }
+
+// Returns the words that the reader is most interested in, with that interest times their rarity.
+pub fn Profile.top_words(self, count: Size, rarity_of: fn(Str) -> F64) -> List<(Text, F64)> {
+  var ranked = List<(Text, F64)>()
+  for word, _ in @liked.weights {
+    interest = @interest_in(word)
+    if interest > 0 {
+      ranked.push((word, F64(interest) / F64(perfect_score) * rarity_of(word)))
+    }
+  }
+
+  ranked.sort_by(((word, weight)) => (-weight, word[..]))
+  ranked.truncate(count)
+  ranked
+}

@@ -22,6 +22,7 @@ pub type ReaderRequest =
   | mark(Number, Verdict)
   | unmark(Number)
   | marks
+  | profile
 
 // Returns the role that the client asks for, and its token.
 pub fn parse_sign_in(line: [u8]) -> (Role, Str)? {
@@ -57,6 +58,7 @@ pub fn parse_reader_request(line: [u8]) -> ReaderRequest {
     }
     ("UNMARK", number) => :unmark(parse_number(number))
     ("MARKS", "") => :marks
+    ("PROFILE", "") => :profile
     else => fail Rejection.unknown
   }
 }

@@ -49,6 +49,8 @@ fn Session.respond(edit self, line: [u8]) -> Text {
     :mark(number, verdict) => save(state => state.mark(@reader, number, verdict))
     :unmark(number) => save(state => state.unmark(@reader, number))
     :marks => replies.marks(database.state().profile(@reader))
+    :profile =>
+      replies.top_words(store.read_state(database.state(), state => state.top_words(@reader)))
     :status => {
       state = database.state()
       replies.status(state.pace(@reader), state.mailbox(@reader))

@@ -28,6 +28,10 @@ pub fn marks(profile: Profile) -> Text {
   "OK{in_order.map(mark => " {mark.key}={mark.value.name}").join("")}"
 }
 
+pub fn top_words(words: [(Text, F64)]) -> Text {
+  "OK{words.map(((word, weight)) => " {word}={weight.to_fixed(3)}").join("")}"
+}
+
 // What follows MATCH, or the OK of a READ.
 pub fn describe(letter: Letter) -> Text {
   Letter { number, delivery, text } = letter

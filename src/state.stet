@@ -9,6 +9,7 @@ import ./rejection { Rejection }
 import ./terms { Terms }
 
 const words_per_delivery = 5
+const words_per_summary = 20
 const letters_per_batch = 8  // This is as many as one crash can keep from being sent.
 
 // The name that goes with a reader's token.
@@ -97,6 +98,11 @@ pub fn State.profile(self, reader: Reader) -> Profile {
   @profiles.get(reader) else fail Rejection.unsubscribed
 }
 
+pub fn State.top_words(self, reader: Reader) -> List<(Text, F64)> {
+  articles = @articles.size()
+  @profile(reader).top_words(words_per_summary, word => terms.rarity(@count_with(word), articles))
+}
+
 // ## Marks
 
 pub fn State.mark(edit self, reader: Reader, number: Number, verdict: Verdict) {
@@ -124,9 +130,7 @@ pub fn State.publish(edit self, reference: Reference, article: Article) -> Publi
   }
 
   @articles.insert(reference, article)
-  for word, _ in article.terms {
-    @articles_with_word.put(word, (@articles_with_word.get(word) else 0) + 1)
-  }
+  for word, _ in article.terms { @articles_with_word.put(word, @count_with(word) + 1) }
 
   weighted = @weighted_by_rarity(article.terms)
   for reader in @paces.all().keys() { @offer(reader, reference, weighted) }
@@ -136,8 +140,10 @@ pub fn State.publish(edit self, reference: Reference, article: Article) -> Publi
 
 fn State.weighted_by_rarity(self, plain: Terms) -> Terms {
   articles = @articles.size()
-  terms.weighted_by(plain, word => terms.rarity(@articles_with_word.get(word) else 0, articles))
+  terms.weighted_by(plain, word => terms.rarity(@count_with(word), articles))
 }
+
+fn State.count_with(self, word: Str) -> Int { @articles_with_word.get(word) else 0 }
 
 // Delivers a new article to a subscriber if it meets their threshold.
 fn State.offer(edit self, reader: Reader, article: Reference, weighted: Terms) {
