@@ -1,0 +1,170 @@
+// Compares the broker with a slow model of README.md's formulas. The model keeps only texts and
+// marks, works each score out afresh in floats, and calls none of the broker's code.
+import ./article { Article }
+import ./profile { Profile, Verdict }
+import ./rejection { Rejection }
+import ./state { State }
+import ./terms
+
+const texts = [
+  "the fire at the mill",
+  "fire fire in the town",
+  "the flood at the town bridge",
+  "wheat at the mill and the market and the docks",
+  "cholera",
+  "the mayor opened a new school in the town hall today",
+]
+
+// The broker rounds each weight down to a ten-thousandth, twice.
+const rounding = 0.001
+
+type Person = ann | bo
+type TextIndex = Int where 0 <= it < 6
+type Few = Int where 1 <= it <= 4
+
+type Step =
+  | publish(TextIndex)
+  | subscribe(Person, TextIndex, TextIndex)
+  | unsubscribe(Person)
+  | want(Person, Few)
+  | mark(Person, Few, Verdict)
+  | unmark(Person, Few)
+
+data ModelReader {
+  samples: List<Text> = [],  // It's empty if they aren't subscribed.
+  wanted: Int = 0,
+  threshold: F64 = 0.0,
+  delivered: List<Text> = [],
+  marks: Map<Int, Verdict> = Map(),
+}
+
+fn cosine(clipping: Str, article: Str, published: [Text]) -> F64 {
+  var product = 0.0, clipping_squares = 0.0, article_squares = 0.0
+  for word in Set.of("{clipping} {article}".words().map(each_word => "{each_word}")) {
+    with_word = published.count(text => text.words().has(word))
+    rarity = (F64(published.size + 1) / (F64(with_word) + 0.5)).ln()
+    in_clipping = strength(word, clipping)
+    in_article = strength(word, article) * rarity
+    product += in_clipping * in_article
+    clipping_squares += in_clipping * in_clipping
+    article_squares += in_article * in_article
+  }
+
+  product / (clipping_squares * article_squares).sqrt()
+}
+
+fn strength(word: Str, text: Str) -> F64 {
+  count = text.words().list().count(other => other == word)
+  if count == 0 { 0.0 } else { 1.0 + F64(count).ln() }
+}
+
+fn ModelReader.marked(self, wanted: Verdict) -> List<Text> {
+  @marks.filter_map((number, verdict) => if verdict == wanted {
+    @delivered[number - 1]
+  } else {
+    none
+  })
+}
+
+fn ModelReader.score(self, article: Str, published: [Text]) -> F64 {
+  liked = @samples + @marked(:useful)
+  disliked = @marked(:useless)
+  liked.sum(text => cosine(text, article, published)) / F64(liked.size)
+    - disliked.sum(text => cosine(text, article, published)) / F64(
+      max(liked.size, 2 * disliked.size)
+    )
+}
+
+type Both {
+  state: State = State.new(),
+  readers: List<ModelReader> = [ModelReader {}, ModelReader {}],
+  published: List<Text> = [],
+}
+
+fn Both.publish(edit self, text: Str) {
+  @published.push(text)
+  reference = "article-{@published.size}"
+  expect @state.publish(reference, Article(text)) == :new
+
+  for person in Person.all {
+    (follower, _) = @state.follow(person.name)
+    letters = @state.take_unsent(person.name, follower) else panic("it's the newest follower")
+    edit reader = @readers[Int(person)]
+    if reader.samples.is_empty() {
+      expect letters.is_empty()
+      continue
+    }
+
+    score = reader.score(text, @published)
+    if letters.is_empty() {
+      expect score < reader.threshold + rounding
+    } else {
+      [letter] = letters else panic("an article arrived twice")
+      reader.delivered.push(text)
+      expect letter.number == reader.delivered.size
+      expect letter.delivery.article == reference and letter.text == text
+      expect (F64(letter.delivery.score) / 1e6 - score).abs() < rounding
+      expect F64(letter.delivery.score) / 1e6 > reader.threshold - 1e-9
+      reader.threshold += 0.005
+    }
+
+    reader.threshold = max(reader.threshold - 0.005 * F64(reader.wanted) / 1000.0, 0.02)
+    expect (F64(@state.pace(person.name).threshold) / 1e6 - reader.threshold).abs() < 1e-9
+  }
+}
+
+fn Both.take_step(edit self, step: Step) {
+  match step {
+    :publish(index) => @publish(texts[index])
+    :subscribe(person, first, second) => {
+      edit reader = @readers[Int(person)]
+      profile = Profile([terms.of(texts[first]), terms.of(texts[second])])
+      expect succeeds_at(() => @state.subscribe(person.name, profile, 10))
+        == reader.samples.is_empty()
+      if reader.samples.is_empty() {
+        samples: List<Text> = [texts[first], texts[second]]
+        reader = ModelReader { samples, wanted: 10, threshold: 0.1, delivered: reader.delivered }
+      }
+    }
+    :unsubscribe(person) => {
+      edit reader = @readers[Int(person)]
+      expect succeeds_at(() => @state.unsubscribe(person.name)) != reader.samples.is_empty()
+      reader.samples.clear()
+    }
+    :want(person, quarters) => {
+      edit reader = @readers[Int(person)]
+      reader.wanted = 250 * quarters
+      expect succeeds_at(() => @state.set_wanted(person.name, 250 * quarters))
+        != reader.samples.is_empty()
+    }
+    :mark(person, number, verdict) => {
+      edit reader = @readers[Int(person)]
+      expect succeeds_at(() => @state.mark(person.name, number, verdict)) == reader.can_mark(number)
+      if reader.can_mark(number) { reader.marks[number] = verdict }
+    }
+    :unmark(person, number) => {
+      edit reader = @readers[Int(person)]
+      expect succeeds_at(() => @state.unmark(person.name, number)) == reader.can_mark(number)
+      _ = reader.marks.swap_remove(number)
+    }
+  }
+}
+
+fn ModelReader.can_mark(self, number: Int) -> Bool {
+  not @samples.is_empty() and number <= @delivered.size
+}
+
+fn succeeds_at(action: fn() fails Rejection) -> Bool {
+  action() catch _ { return false }
+  true
+}
+
+test "the broker agrees with the model" (steps: List<Step>) {
+  // Both readers start with deliveries to mark, and every text is scored again at the end.
+  var both = Both {}
+  both.take_step(:subscribe(:ann, 0, 1))
+  both.take_step(:subscribe(:bo, 2, 3))
+  for text in texts { both.publish(text) }
+  for step in steps { both.take_step(step) }
+  for text in texts { both.publish(text) }
+}
