@@ -24,6 +24,11 @@ fn Tally.weight(self, word: Str) -> Int { @weights.get(word) else 0 }
 
 // Adds a clipping if `times` is 1, and removes it if that's -1.
 fn Tally.add(edit self, clipping: Terms, times: Int) {
+  claim @clippings == old @clippings + times
+  claim every word: Text {
+    @weight(word) == (old self).weight(word) + times * weight_in(clipping, word)
+  }
+
   @clippings += times
   for word, weight in clipping {
     sum = @weight(word) + times * weight
@@ -41,9 +46,18 @@ pub Profile is store.Row
 
 pub fn Profile.new(samples: [Terms]) -> Profile {
   require not samples.is_empty()
+  claim result.marks.is_empty()
+  claim every archive: Archive { result.is_learned_from(samples, archive) }
 
   var liked = Tally {}
-  for sample in samples { liked.add(sample, 1) }
+  for done, sample in samples {
+    invariant liked.clippings == done
+    invariant every word: Text {
+      liked.weight(word) == samples[..done].sum(earlier => weight_in(earlier, word))
+    }
+
+    liked.add(sample, 1)
+  }
 
   Profile { liked }
 }
@@ -53,6 +67,17 @@ pub fn Profile.new(samples: [Terms]) -> Profile {
 
 // Replaces any earlier mark on the delivery.
 pub fn Profile.mark(edit self, number: Number, delivered: Terms, verdict: Verdict) {
+  claim @marks.get(number) == verdict
+  claim every other: Number {
+    other == number or @marks.get(other) == (old @marks).get(other)
+  }
+
+  claim every samples: List<Terms>, archive: Archive {
+    if archive.get(number) == delivered and (old self).is_learned_from(samples, archive) {
+      @is_learned_from(samples, archive)
+    }
+  }
+
   @unmark(number, delivered)
   @marks[number] = verdict
   match verdict {
@@ -63,6 +88,17 @@ pub fn Profile.mark(edit self, number: Number, delivered: Terms, verdict: Verdic
 
 // Does nothing if the delivery has no mark.
 pub fn Profile.unmark(edit self, number: Number, delivered: Terms) {
+  claim not @marks.has(number)
+  claim every other: Number {
+    other == number or @marks.get(other) == (old @marks).get(other)
+  }
+
+  claim every samples: List<Terms>, archive: Archive {
+    if archive.get(number) == delivered and (old self).is_learned_from(samples, archive) {
+      @is_learned_from(samples, archive)
+    }
+  }
+
   match @marks.swap_remove(number) {
     some(:useful) => @liked.add(delivered, -1)
     some(:useless) => @disliked.add(delivered, -1)
@@ -72,6 +108,54 @@ pub fn Profile.unmark(edit self, number: Number, delivered: Terms) {
 
 pub fn Profile.is_within_quota(self) -> Bool {
   @liked.weights.size + @disliked.weights.size + @marks.size <= max_words_and_marks
+}
+
+// ## What samples and marks give
+
+// The terms of each of a reader's deliveries.
+type Archive = Map<Number, Terms>
+
+spec fn weight_in(clipping: Terms, word: Str) -> Int { clipping.get(word) else 0 }
+
+// Whether the profile holds its samples and its present marks, and nothing else.
+spec fn Profile.is_learned_from(self, samples: [Terms], archive: Archive) -> Bool {
+  @liked.clippings == samples.size + @marked_count(:useful)
+    and @disliked.clippings == @marked_count(:useless)
+    and every word: Text {
+      @liked.weight(word)
+          == samples.sum(sample => weight_in(sample, word)) + @marked_weight(:useful, archive, word)
+        and @disliked.weight(word) == @marked_weight(:useless, archive, word)
+    }
+}
+
+spec fn Profile.marked_count(self, verdict: Verdict) -> Int {
+  @marks.entry_list().count(mark => mark.value == verdict)
+}
+
+spec fn Profile.marked_weight(self, verdict: Verdict, archive: Archive, word: Str) -> Int {
+  @marks.entry_list()
+    .sum(mark => if mark.value == verdict and archive.get(mark.key) is some(clipping) {
+      weight_in(clipping, word)
+    } else {
+      0
+    })
+}
+
+// So it doesn't matter in what order the marks were made, or what others were made and taken back.
+pub proof fn same_marks_give_same_profile(
+  a: Profile,
+  b: Profile,
+  samples: [Terms],
+  archive: Archive,
+  word: Text,
+) {
+  require a.is_learned_from(samples, archive), b.is_learned_from(samples, archive)
+  require a.marks == b.marks
+  claim a.liked.clippings == b.liked.clippings and a.disliked.clippings == b.disliked.clippings
+  claim a.liked.weight(word) == b.liked.weight(word)
+    and a.disliked.weight(word) == b.disliked.weight(word)
+
+  permutation_of_equal_maps(a.marks, b.marks)
 }
 
 // ## Matching
