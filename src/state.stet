@@ -10,7 +10,7 @@ import ./terms { Terms }
 
 const words_per_delivery = 5
 const words_per_summary = 20
-const letters_per_batch = 8  // This is as many as one crash can keep from being sent.
+const letters_per_batch = 8  // One save covers this many, and each may hold a whole page.
 
 // The name that goes with a reader's token.
 pub type Reader = Text
@@ -38,10 +38,14 @@ pub State is saved_state.Stored {
   // This runs after every change, and nothing is saved if a rule is broken.
   fn rules(before: State, after: State, edit tx: saved_state.Tx) {
     articles_are_fixed = after.articles.all_old_rows(before.articles, _ => false)
-    tx.guard_rule("an article is never changed or removed", articles_are_fixed)
+    kept_articles_are_fixed =
+      tx.keeps_rule("an article is never changed or removed", articles_are_fixed)
+    proved require kept_articles_are_fixed
 
     deliveries_are_fixed = after.deliveries.all_old_rows(before.deliveries, _ => false)
-    tx.guard_rule("a delivery is never changed or removed", deliveries_are_fixed)
+    kept_deliveries_are_fixed =
+      tx.keeps_rule("a delivery is never changed or removed", deliveries_are_fixed)
+    proved require kept_deliveries_are_fixed
 
     thresholds_are_met = after.deliveries.all_changes(before.deliveries, ((reader, _), _, row) => {
       row is some(delivery)
@@ -50,7 +54,9 @@ pub State is saved_state.Stored {
         and delivery.score >= pace.threshold
     })
 
-    tx.guard_rule("a delivery met its reader's threshold", thresholds_are_met)
+    kept_thresholds_are_met =
+      tx.keeps_rule("a delivery met its reader's threshold", thresholds_are_met)
+    proved require kept_thresholds_are_met
 
     // Only one number can be the next, so a change makes at most one delivery to a reader.
     are_first_deliveries = after.deliveries.all_changes(
@@ -62,20 +68,36 @@ pub State is saved_state.Stored {
           and not before.articles.has(delivery.article)
       },
     )
-    tx.guard_rule("an article is matched once to a reader, as it's published", are_first_deliveries)
+    kept_are_first_deliveries = tx.keeps_rule(
+      "an article is matched once to a reader, as it's published",
+      are_first_deliveries,
+    )
+    proved require kept_are_first_deliveries
 
     counts_only_rise = after.mailboxes.all_changes(before.mailboxes, (reader, _, row) => {
       earlier = before.mailbox(reader)
       row is some(later) and later.matched >= earlier.matched and later.sent >= earlier.sent
     })
 
-    tx.guard_rule("a delivery that was sent stays sent", counts_only_rise)
+    kept_counts_only_rise = tx.keeps_rule("a delivery that was sent stays sent", counts_only_rise)
+    proved require kept_counts_only_rise
   }
 }
 
 // ## Subscriptions
 
+// Whether everything but this reader's profile and pace is as it was.
+spec fn State.changed_only_subscription(self, was: State, reader: Reader) -> Bool {
+  identical(self, State { ..was, profiles: @profiles, paces: @paces }) and every other: Reader {
+    other == reader
+      or (identical(@profiles.row(other), was.profiles.row(other))
+        and @paces.row(other) == was.paces.row(other))
+  }
+}
+
 pub fn State.subscribe(edit self, reader: Reader, profile: Profile, wanted: Wanted) {
+  claim @changed_only_subscription(old self, reader)
+
   if @profiles.has(reader) { fail Rejection.subscribed }
   if not profile.is_within_quota() { fail Rejection.full }
   @profiles.put(reader, profile)
@@ -83,12 +105,16 @@ pub fn State.subscribe(edit self, reader: Reader, profile: Profile, wanted: Want
 }
 
 pub fn State.unsubscribe(edit self, reader: Reader) {
+  claim @changed_only_subscription(old self, reader)
+
   if not @profiles.has(reader) { fail Rejection.unsubscribed }
   @profiles.remove(reader)
   @paces.remove(reader)
 }
 
 pub fn State.set_wanted(edit self, reader: Reader, wanted: Wanted) {
+  claim @changed_only_subscription(old self, reader)
+
   if not @paces.update(reader, pace => { pace.wanted = wanted }) { fail Rejection.unsubscribed }
 }
 
@@ -108,6 +134,9 @@ pub fn State.top_words(self, reader: Reader) -> List<(Text, F64)> {
 // ## Marks
 
 pub fn State.mark(edit self, reader: Reader, number: Number, verdict: Verdict) {
+  claim @changed_only_subscription(old self, reader)
+  claim identical(@paces, old @paces)
+
   var profile = @profile(reader)
   profile.mark(number, @sent_terms(reader, number), verdict)
   if not profile.is_within_quota() { fail Rejection.full }
@@ -115,6 +144,9 @@ pub fn State.mark(edit self, reader: Reader, number: Number, verdict: Verdict) {
 }
 
 pub fn State.unmark(edit self, reader: Reader, number: Number) {
+  claim @changed_only_subscription(old self, reader)
+  claim identical(@paces, old @paces)
+
   var profile = @profile(reader)
   profile.unmark(number, @sent_terms(reader, number))
   @profiles.put(reader, profile)
@@ -126,6 +158,8 @@ pub type Publication = new | repeat
 
 // A repeat changes nothing, so a publisher that got no reply can safely send an article again.
 pub fn State.publish(edit self, reference: Reference, article: Article) -> Publication {
+  claim identical(@profiles, old @profiles)
+
   if @articles.get(reference) is some(earlier) {
     if earlier.text != article.text { fail Rejection.conflict }
     return :repeat
@@ -134,9 +168,7 @@ pub fn State.publish(edit self, reference: Reference, article: Article) -> Publi
   @articles.insert(reference, article)
   for word, _ in article.terms { @articles_with_word.put(word, @count_with(word) + 1) }
 
-  weighted = @weighted_by_rarity(article.terms)
-  for reader in @paces.all().keys() { @offer(reader, reference, weighted) }
-
+  @offer_to_all(reference, @weighted_by_rarity(article.terms))
   :new
 }
 
@@ -146,6 +178,46 @@ fn State.weighted_by_rarity(self, plain: Terms) -> Terms {
 }
 
 fn State.count_with(self, word: Str) -> Int { @articles_with_word.get(word) else 0 }
+
+fn State.offer_to_all(edit self, article: Reference, weighted: Terms) {
+  claim every reader: Reader { @was_offered(old self, reader, article, weighted) }
+
+  readers = @paces.all().keys()
+  for done, reader in readers {
+    invariant every other: Reader {
+      if readers[..done].has(other) {
+        @was_offered(old self, other, article, weighted)
+      } else {
+        @mailboxes.row(other) == (old @mailboxes).row(other)
+          and @paces.row(other) == (old @paces).row(other)
+      }
+    }
+
+    @offer(reader, article, weighted)
+  }
+}
+
+// Whether a subscriber got the article exactly if their own profile's score met their own
+// threshold.
+spec fn State.was_offered(
+  self,
+  was: State,
+  reader: Reader,
+  article: Reference,
+  weighted: Terms,
+) -> Bool {
+  matched = was.mailbox(reader).matched
+  if was.paces.row(reader) is some(pace)
+      and was.profiles.row(reader) is some(profile)
+      and profile.score(weighted) >= pace.threshold {
+    @mailbox(reader).matched == matched + 1
+      and @deliveries.row((reader, @mailbox(reader).matched)) is some(delivery)
+      and delivery.article == article
+      and delivery.score == profile.score(weighted)
+  } else {
+    @mailbox(reader).matched == matched
+  }
+}
 
 // Delivers a new article to a subscriber if it meets their threshold.
 fn State.offer(edit self, reader: Reader, article: Reference, weighted: Terms) {
@@ -179,6 +251,15 @@ pub fn State.follow(edit self, reader: Reader) -> (Follower, Int) {
 // Counts the next few deliveries as sent, and returns them. Returns none if there's a newer
 // follower.
 pub fn State.take_unsent(edit self, reader: Reader, follower: Follower) -> List<Letter>? {
+  // It returns exactly the deliveries that the count of those sent moves past.
+  claim if result is some(letters) {
+    @mailbox(reader).sent == (old self).mailbox(reader).sent + letters.size
+      and every i in 0..letters.size {
+        letters[i].number == (old self).mailbox(reader).sent + 1 + i
+          and @deliveries.row((reader, letters[i].number)) == letters[i].delivery
+      }
+  }
+
   var mailbox = @mailbox(reader)
   if mailbox.follower != follower { return none }
   numbers = mailbox.take_unsent(letters_per_batch)
