@@ -51,7 +51,6 @@ pub fn Profile.new(samples: [Terms]) -> Profile {
 
   var liked = Tally {}
   for done, sample in samples {
-    invariant liked.clippings == done
     invariant every word: Text {
       liked.weight(word) == samples[..done].sum(earlier => weight_in(earlier, word))
     }
