@@ -341,7 +341,7 @@ test "marks change what their reader is sent, and nobody else" {
     }
 
     sign_in_publisher("press")
-    expect send("press", "PUBLISH a Cholera and miasma") == "OK new"
+    expect send("press", "PUBLISH a Cholera, foul miasma") == "OK new"
     for name in ["ann", "bo"] { expect numbers_in(receive(name)) == [1] }
 
     expect send("ann", "MARK 1 useful") == "OK"
@@ -357,15 +357,15 @@ test "marks change what their reader is sent, and nobody else" {
 
 test "PROFILE shows a mark's effect, and that taking it back undoes it" {
   with_server(() => {
-    subscribe("ann", "The cholera")
+    subscribe("ann", "Town cholera")
     sign_in_publisher("press")
-    expect send("press", "PUBLISH a The fair\nPUBLISH b The cholera miasma") == "OK new\nOK new"
+    expect send("press", "PUBLISH a Town fair\nPUBLISH b Town cholera miasma") == "OK new\nOK new"
     expect numbers_in(send("ann", "FOLLOW")) == [1, 2]
 
-    unmarked = "OK cholera=0.490 the=0.129"
+    unmarked = "OK cholera=0.490 town=0.129"
     expect send("ann", "PROFILE") == unmarked
-    expect send("ann", "MARK 2 useful\nPROFILE") == "OK\nOK cholera=0.445 miasma=0.200 the=0.117"
-    expect send("ann", "MARK 2 useless\nPROFILE") == "OK\nOK cholera=0.290 the=0.076"
+    expect send("ann", "MARK 2 useful\nPROFILE") == "OK\nOK cholera=0.445 miasma=0.200 town=0.117"
+    expect send("ann", "MARK 2 useless\nPROFILE") == "OK\nOK cholera=0.290 town=0.076"
     expect send("ann", "UNMARK 2\nPROFILE") == "OK\n{unmarked}"
   })
 }

@@ -43,8 +43,9 @@ fn cosine(clipping: Str, article: Str, published: [Text]) -> F64 {
   for word in Set.of("{clipping} {article}".words().map(each_word => "{each_word}")) {
     with_word = published.count(text => text.words().has(word))
     rarity = (F64(published.size + 1) / (F64(with_word) + 0.5)).ln()
+    discount = if word is "the" | "at" | "in" | "and" | "a" { 0.1 } else { 1.0 }
     in_clipping = strength(word, clipping)
-    in_article = strength(word, article) * rarity
+    in_article = strength(word, article) * rarity * discount
     product += in_clipping * in_article
     clipping_squares += in_clipping * in_clipping
     article_squares += in_article * in_article

@@ -128,7 +128,8 @@ pub fn State.profile(self, reader: Reader) -> Profile {
 
 pub fn State.top_words(self, reader: Reader) -> List<(Text, F64)> {
   articles = @articles.size()
-  @profile(reader).top_words(words_per_summary, word => terms.rarity(@count_with(word), articles))
+  @profile(reader)
+    .top_words(words_per_summary, word => terms.rarity(word, @count_with(word), articles))
 }
 
 // ## Marks
@@ -174,7 +175,7 @@ pub fn State.publish(edit self, reference: Reference, article: Article) -> Publi
 
 fn State.weighted_by_rarity(self, plain: Terms) -> Terms {
   articles = @articles.size()
-  terms.weighted_by(plain, word => terms.rarity(@count_with(word), articles))
+  terms.weighted_by(plain, word => terms.rarity(word, @count_with(word), articles))
 }
 
 fn State.count_with(self, word: Str) -> Int { @articles_with_word.get(word) else 0 }

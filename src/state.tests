@@ -25,6 +25,13 @@ test "an article matches by its rare words, and not by its common ones" {
   expect delivery.threshold == 99_950
 }
 
+test "even an archive's first article doesn't match on filler words alone" {
+  var state = State {}
+  state.subscribe_to("ann", "Cholera has broken out near the docks")
+  state.print("wheat", "The price of wheat rose again at the market")
+  expect state.mailbox("ann").matched == 0
+}
+
 test "an article with no words matches nobody" {
   var state = State {}
   state.subscribe_to("ann", "Fire")

@@ -7,6 +7,15 @@ import unicode
 pub const unit = 10_000
 const max_word_size = 64  // Anything longer is noise from the scanner.
 
+// Until an archive has some articles, counting can't show that these are common.
+const filler_words: Set<Text> = Set.of([
+  "a", "an", "and", "are", "as", "at", "be", "been", "but", "by", "for", "from", "had", "has",
+  "have", "he", "his", "in", "is", "it", "not", "of", "on", "or", "that", "the", "their", "they",
+  "this", "to", "was", "were", "which", "who", "will", "with",
+])
+
+const filler_discount = 0.1
+
 pub type Weight = Int where 1 <= it <= unit
 pub type Terms = Map<Text, Weight>
 
@@ -27,10 +36,11 @@ pub fn weighted_by(terms: Terms, rarity_of: fn(Str) -> F64) -> Terms {
 }
 
 // The inverse document frequency of a word. It's nearly 0 for one that's in every article.
-pub fn rarity(articles_with_word: Int, articles: Int) -> F64 {
+pub fn rarity(word: Str, articles_with_word: Int, articles: Int) -> F64 {
   require 0 <= articles_with_word <= articles
 
-  ((F64(articles) + 1.0) / (F64(articles_with_word) + 0.5)).ln()
+  counted = ((F64(articles) + 1.0) / (F64(articles_with_word) + 0.5)).ln()
+  if filler_words.has(word) { counted * filler_discount } else { counted }
 }
 
 // Leaves out the words that are too faint to register.

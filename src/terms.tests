@@ -14,16 +14,16 @@ test "a repeated word weighs more, but less than in proportion" {
 }
 
 test "a rare word outweighs a common one" {
-  weighted = weighted_by(of("the the the cholera"), word => {
-    rarity(if word == "the" { 990 } else { 3 }, 1_000)
+  weighted = weighted_by(of("town town town cholera"), word => {
+    rarity(word, if word == "town" { 990 } else { 3 }, 1_000)
   })
 
-  expect weighted == Terms.of_pairs([("the", 39), ("cholera", 9_999)])
+  expect weighted == Terms.of_pairs([("town", 39), ("cholera", 9_999)])
 }
 
 test "even a word that's in every article has some rarity" {
   articles = each(0, 1, 2, 1_000_000_000)
-  expect rarity(articles, articles) > 0.0
+  expect rarity(each("the", "town"), articles, articles) > 0.0
 }
 
 test "any text's weights have unit length, less rounding" (text: Text) {
