@@ -6,6 +6,8 @@
 - **"Arrives only once" can't be had together with "always arrives" over a connection that may
   break.** The spec asks for the first, so a delivery is saved as sent before it's sent. Deliveries
   are numbered 1, 2, 3, so a reader sees a gap and can ask for the one that was lost.
+- **What makes two articles the same?** Here, the publisher's reference. The same text under another
+  reference, such as a reprint, is another article and may be delivered too.
 - **Is the threshold part of the profile that taking back a mark restores?** Here it isn't. It
   follows the deliveries that were made, which can't be taken back.
 - **Who may subscribe or publish?** Here, whoever the operator gave a token. A reader has one
@@ -18,3 +20,22 @@
 4. No article arrives twice, whatever reconnects, retries or crashes.
 5. An article that meets my threshold is kept for me, even if I'm away or the server restarts.
 6. My threshold moves toward the number of deliveries that I asked for.
+
+## Other rules
+- A word is a run of letters and digits. Case, ligatures, the long s and soft hyphens are ignored,
+  and so is a word of over 64 bytes. There's no stemming, and a word that the printer broke across
+  two lines counts as two unless the publisher joins it.
+- Samples don't count toward rarity, so one reader's can't affect another's scores.
+- A subscription is only compared with articles that are published after it starts.
+- A delivery names up to five words, and only ones that raised its score.
+- A reader gets fewer deliveries than they want if too few articles score 0.02. `WANT` keeps the
+  threshold where it is, and changes only how it moves from then on.
+- A profile holds up to 250,000 words and marks in all. Past that, `SUBSCRIBE` and `MARK` get
+  `ERR full`. `UNMARK` is never refused for that.
+- A connection's samples are dropped when it closes, or when `SUBSCRIBE` succeeds. To change the
+  samples of a subscription, end it and start another.
+- Deliveries outlast `UNSUBSCRIBE`. Those that were waiting are still sent, the numbers carry on,
+  and a later subscription may mark the old ones.
+- Taking a name out of `READERS` locks that reader out, but their subscription goes on matching.
+- A client has 30 seconds to sign in and a minute to finish a line. One that isn't following is
+  closed after an hour's silence, and any that reads nothing of what it's sent for a minute.
