@@ -98,7 +98,8 @@ tables:
   and a reader's count of sent deliveries never goes back. These are also checked on every save.
 - Deliveries are handed over for sending in order, and are exactly those that the count moves past.
 - A delivery raises a threshold, unless the reader wants every article, and a miss lowers it, unless
-  it's at its floor. That it settles at the wanted number is only tested.
+  it's at its floor. That the new threshold is saved, and settles at the wanted number, is only
+  tested.
 
 The rest is only tested: splitting words, scores (against a separate model), the protocol, that a
 connection acts for the reader who signed in, and that what's written to sockets comes once through
