@@ -404,3 +404,70 @@ test "marks that are made at once are all kept" {
     expect send("ann", "MARKS") == "OK 1=useful 2=useful 3=useful"
   })
 }
+
+// ## Timeouts
+
+// Waits until just before the limit and then until just after it. Returns the connection's last
+// words, which mustn't have come early.
+fn goodbye_after(limit: Duration, connection: Str) -> Text {
+  wait(limit - 2s, jumps: 10)
+  early = write_bytes(connection, "", 100ms)
+  expect early.bytes().is_empty() and not early.is_closed()
+
+  wait(4s)
+  last = write_bytes(connection, "", 100ms)
+  expect last.is_closed()
+  last.bytes().utf8_lossy().trim_end()
+}
+
+test "a client has 30 seconds to sign in" {
+  with_server(() => {
+    _ = write_bytes("stranger", each("", "READER "), 100ms)
+    expect goodbye_after(30s, "stranger") == "BYE idle"
+  })
+}
+
+test "a client that has signed in is closed after an hour's silence" {
+  with_server(() => {
+    if each(true, false) { sign_in_publisher("client") } else { sign_in_reader("client", "ann") }
+    expect goodbye_after(1h, "client") == "BYE idle"
+  })
+}
+
+test "a client has a minute to finish a line, even a follower" {
+  with_server(() => {
+    sign_in_reader("ann", "ann")
+    if each(true, false) { expect send("ann", "FOLLOW") == "OK 0" }
+    _ = write_bytes("ann", "STAT", 100ms)
+    expect goodbye_after(1m, "ann") == "BYE idle"
+  })
+}
+
+test "a follower who reads nothing for a minute is closed, and can read what they lost" {
+  with_server(() => {
+    subscribe("ann", "Fire")
+    expect send("ann", "FOLLOW") == "OK 0"
+    sign_in_publisher("press")
+    page = "Fire{" ".repeat(90_000)}."
+    expect send("press", "PUBLISH a {page}") == "OK new"
+
+    silence = each(58s, 62s)
+    wait(silence)
+    heard = write_bytes("ann", "", 1s)
+    expect heard.is_closed() == (silence > 1m)
+    expect heard.bytes().ends_with("{page}\n") == (silence < 1m)
+
+    sign_in_reader("later", "ann")
+    expect send("later", "FOLLOW") == "OK 1"
+    expect send("later", "READ 1") == "OK 1 a 1.000000 0.100000 fire {page}"
+  })
+}
+
+test "a client can't put off signing in by sending a byte now and then" {
+  with_server(() => {
+    _ = write_bytes("stranger", "R", 100ms)
+    wait(20s)
+    _ = write_bytes("stranger", "E", 100ms)
+    expect goodbye_after(10s, "stranger") == "BYE idle"
+  })
+}

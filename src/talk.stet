@@ -25,7 +25,9 @@ pub data Tokens { publishers: config.Tokens, readers: config.Tokens }
 // other protocol.
 pub fn handle_connection(edit connection: listener.Connection, tokens: Tokens) {
   connection.mark_idle()
-  line = connection.read_line(protocol.max_sign_in_size)
+
+  // The idle timeout alone would start again with each byte.
+  line = tasks.limit_waits(sign_in_timeout, () => connection.read_line(protocol.max_sign_in_size))
   (role, token) = protocol.parse_sign_in(line) else return connection.send("ERR denied\n")
   known_tokens = match role {
     :publisher => tokens.publishers
