@@ -1,7 +1,7 @@
 // These tests run the real main on a simulated network, disk and clock.
 import tasks
 import server/scenarios {
-  close, power_loss, send_sigterm, set_disk_fault, start, wait, write_bytes,
+  close, kill, power_loss, send_sigterm, set_disk_fault, start, wait, write_bytes,
 }
 
 with scenarios
@@ -119,6 +119,25 @@ test "an article that can't be saved can be sent again" {
     expect send("press", "PUBLISH a Fire") == "ERR down"
     set_disk_fault(:ok)
     expect send("press", "PUBLISH a Fire") == "OK new"
+  })
+}
+
+test "a save that may have gone through is answered as unsure, and is safe to retry" {
+  with_server(() => {
+    subscribe("ann", "Fire")
+    sign_in_publisher("press")
+    set_disk_fault(:error)  // The write succeeds, and the sync fails.
+    expect send("press", "PUBLISH a Fire") == "ERR unsure"
+
+    set_disk_fault(:ok)
+    kill()
+    start([])
+
+    // Whether or not the store kept it, it's delivered once.
+    sign_in_publisher("retry")
+    expect send("retry", "PUBLISH a Fire") is "OK new" | "OK repeat"
+    sign_in_reader("later", "ann")
+    expect numbers_in(send("later", "FOLLOW")) == [1]
   })
 }
 
@@ -321,6 +340,7 @@ test "whatever fails, a match is kept, and isn't sent twice" {
     sign_in_publisher("retry")
     retry = send("retry", "PUBLISH a Fire")
     expect retry == "OK repeat" or (retry == "OK new" and reply != "OK new")
+    expect reply != "ERR down" or retry == "OK new"
 
     sign_in_reader("later", "ann")
     late = send("later", "FOLLOW")
@@ -402,6 +422,29 @@ test "marks that are made at once are all kept" {
       simulate(only: [], () => tasks.map_index(3, i => send("ann-{i}", "MARK {i + 1} useful")))
     expect replies == ["OK", "OK", "OK"]
     expect send("ann", "MARKS") == "OK 1=useful 2=useful 3=useful"
+  })
+}
+
+test "whatever fails, a mark that got OK is kept, and one that got ERR down isn't" {
+  with_server(() => {
+    subscribe("ann", "Fire")
+    sign_in_publisher("press")
+    expect send("press", "PUBLISH a Fire, smoke") == "OK new"
+    expect numbers_in(send("ann", "FOLLOW")) == [1]
+    reply = simulate(() => send("ann", "MARK 1 useful"))
+
+    // The mark and its words are saved together.
+    unmarked = "OK\nOK fire=0.288"
+    marked = "OK 1=useful\nOK fire=0.246 smoke=0.102"
+    sign_in_reader("later", "ann")
+    saved = send("later", "MARKS\nPROFILE")
+    match reply {
+      "OK" => expect saved == marked
+      "ERR down" => expect saved == unmarked
+      else => expect saved == marked or saved == unmarked
+    }
+
+    expect send("later", "UNMARK 1\nMARKS\nPROFILE") == "OK\n{unmarked}"
   })
 }
 
