@@ -242,6 +242,16 @@ test "a follower is sent each match as it's published, with the words that count
   })
 }
 
+test "a delivery names five words at most" {
+  with_server(() => {
+    text = "Ash blaze coal dust ember flame flame"
+    subscribe("ann", text)
+    sign_in_publisher("press")
+    expect send("press", "PUBLISH a {text}") == "OK new"
+    expect send("ann", "FOLLOW").ends_with(" 0.100000 flame,ash,blaze,coal,dust {text}")
+  })
+}
+
 test "matches wait for a reader who's away, and don't come again after a restart" {
   with_server(() => {
     subscribe("ann", "Fire")
@@ -387,6 +397,15 @@ test "PROFILE shows a mark's effect, and that taking it back undoes it" {
     expect send("ann", "MARK 2 useful\nPROFILE") == "OK\nOK cholera=0.445 miasma=0.200 town=0.117"
     expect send("ann", "MARK 2 useless\nPROFILE") == "OK\nOK cholera=0.290 town=0.076"
     expect send("ann", "UNMARK 2\nPROFILE") == "OK\n{unmarked}"
+  })
+}
+
+test "PROFILE shows the 20 words that weigh most, and ties go alphabetically" {
+  with_server(() => {
+    words = List.filled_by(25, i => "w{i.zero_pad(2)}")
+    subscribe("ann", "{words.reversed().join(" ")} w24")
+    ties = words[..19].map(word => " {word}=0.134").join("")
+    expect send("ann", "PROFILE") == "OK w24=0.226{ties}"
   })
 }
 

@@ -54,10 +54,20 @@ test "only those who are subscribed when an article is published can get it" {
     == ["ann 1 a", "ann 2 c", "bo 1 b", "bo 2 c"]
 }
 
-test "a profile can't grow past its quota, and a mark can still be taken back" {
-  words = Terms.of(List.filled_by(249_996, i => i), i => ("word{i}", 1))
+fn profile_with_words(count: Size) -> Profile {
+  Profile([Terms.of(List.filled_by(count, i => i), i => ("word{i}", 1))])
+}
+
+test "a subscription can't start over its quota" {
   var state = State {}
-  state.subscribe("ann", Profile([words]), 10)
+  expect state.subscribe("ann", profile_with_words(250_001), 10) fails Rejection.full
+  expect state.pace("ann") fails Rejection.unsubscribed
+  state.subscribe("ann", profile_with_words(250_000), 10)
+}
+
+test "a profile can't grow past its quota, and a mark can still be taken back" {
+  var state = State {}
+  state.subscribe("ann", profile_with_words(249_996), 10)
   state.print("a", "Fire at dawn")
   state.print("b", "Fire")
   var mailbox = Mailbox()

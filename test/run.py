@@ -1,5 +1,5 @@
 #!/usr/bin/env python3
-"""Runs the built server with many followers and the largest inputs, and then kills it.
+"""Runs the built server with many followers, the largest inputs and a long backlog, and kills it.
 
 The test runner sets PROGRAM and PORT, and starts this in an empty folder.
 """
@@ -14,6 +14,7 @@ import time
 PORT = int(os.environ["PORT"])
 CROWD = [f"reader{i}" for i in range(500)]
 MAX_TEXT_SIZE = 100_000
+BACKLOG = 2_500
 
 
 def token_of(name):
@@ -21,12 +22,12 @@ def token_of(name):
 
 
 @contextlib.contextmanager
-def running_server():
+def running_server(data):
     tokens = {
         "PUBLISHERS": f"press:{token_of('press')}",
-        "READERS": ",".join(f"{name}:{token_of(name)}" for name in CROWD + ["ann"]),
+        "READERS": ",".join(f"{name}:{token_of(name)}" for name in CROWD + ["ann", "bo"]),
     }
-    command = [os.environ["PROGRAM"], "--listen", f"127.0.0.1:{PORT}"]
+    command = [os.environ["PROGRAM"], "--listen", f"127.0.0.1:{PORT}", "--data", data]
     server = subprocess.Popen(command, env=os.environ | tokens, stdout=subprocess.PIPE)
     try:
         assert server.stdout.readline().startswith(b"listening")
@@ -60,10 +61,10 @@ class Client:
         reply = self.ask(request)
         assert reply == expected, f"{request[:60]!r} gave {reply[:60]!r}"
 
-    def subscribe(self, samples):
+    def subscribe(self, samples, wanted=10):
         for count, sample in enumerate(samples, 1):
             self.expect(f"SAMPLE {sample}", f"OK {count}")
-        self.expect("SUBSCRIBE 10", "OK")
+        self.expect(f"SUBSCRIBE {wanted}", "OK")
 
     def expect_match(self, number, reference, text):
         fields = self.receive().split(" ", 6)
@@ -77,13 +78,20 @@ def densest_texts(count):
     return [" ".join(itertools.islice(words, MAX_TEXT_SIZE // 5)) + "." for _ in range(count)]
 
 
-def main():
+def check_largest_inputs():
     pages = densest_texts(12)
-    with running_server():
+    with running_server("largest"):
         press = Client("PUBLISHER", "press")
         ann = Client("READER", "ann")
         with timed("subscribe with 20 of the largest samples, near the profile's quota"):
             ann.subscribe(pages[:1] * 9 + pages[1:])
+
+        with timed("refuse a subscription that's over the quota"):
+            bo = Client("READER", "bo")
+            for count, page in enumerate(densest_texts(13), 1):
+                bo.expect(f"SAMPLE {page}", f"OK {count}")
+            bo.expect("SUBSCRIBE 10", "ERR full")
+            bo.expect("STATUS", "ERR unsubscribed")
 
         with timed("subscribe 500 followers"):
             crowd = [Client("READER", name) for name in CROWD]
@@ -114,7 +122,7 @@ def main():
             ann.expect("MARK 1 useful", "OK")
 
     # Leaving the block has killed the server.
-    with running_server() as server:
+    with running_server("largest") as server:
         Client("PUBLISHER", "press").expect(f"PUBLISH page {pages[0]}", "OK repeat")
         ann = Client("READER", "ann")
         ann.expect("FOLLOW", "OK 1")
@@ -129,4 +137,34 @@ def main():
         assert server.wait(10) == 0
 
 
-main()
+def check_long_backlog():
+    # Each has a word of its own, so a mark on the wrong one shows in the profile. Each also names
+    # one of ten towns, since a word that's in every article is too common to match on.
+    towns = [f"town{i}" for i in range(10)]
+    notices = {n: f"{f'{towns[n % 10]} ' * 20}mill{n}" for n in range(1, BACKLOG + 1)}
+    with running_server("backlog"):
+        press = Client("PUBLISHER", "press")
+        Client("READER", "ann").subscribe([" ".join(towns)], wanted=1000)
+        with timed(f"publish {BACKLOG} matches for a reader who's away"):
+            for number, text in notices.items():
+                press.expect(f"PUBLISH fire{number} {text}", "OK new")
+
+    with running_server("backlog"):
+        ann = Client("READER", "ann")
+        with timed("deliver every one, in order"):
+            ann.expect("FOLLOW", "OK 0")
+            for number, text in notices.items():
+                ann.expect_match(number, f"fire{number}", text)
+        ann.expect("STATUS", f"OK wanted=1000 threshold=0.100000 matched={BACKLOG} sent={BACKLOG}")
+
+        with timed("mark old and late deliveries, and take the marks back"):
+            unmarked = ann.ask("PROFILE")
+            for number in [1, 51, 300, 1_001, BACKLOG]:
+                ann.expect(f"MARK {number} useful", "OK")
+                assert f" mill{number}=" in ann.ask("PROFILE")
+                ann.expect(f"UNMARK {number}", "OK")
+                ann.expect("PROFILE", unmarked)
+
+
+check_largest_inputs()
+check_long_backlog()
