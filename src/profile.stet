@@ -112,12 +112,12 @@ pub fn Profile.is_within_quota(self) -> Bool {
 // ## What samples and marks give
 
 // The terms of each of a reader's deliveries.
-type Archive = Map<Number, Terms>
+pub type Archive = Map<Number, Terms>
 
 spec fn weight_in(clipping: Terms, word: Str) -> Int { clipping.get(word) else 0 }
 
 // Whether the profile holds its samples and its present marks, and nothing else.
-spec fn Profile.is_learned_from(self, samples: [Terms], archive: Archive) -> Bool {
+pub spec fn Profile.is_learned_from(self, samples: [Terms], archive: Archive) -> Bool {
   @liked.clippings == samples.size + @marked_count(:useful)
     and @disliked.clippings == @marked_count(:useless)
     and every word: Text {
@@ -157,6 +157,23 @@ pub proof fn same_marks_give_same_profile(
   permutation_of_equal_maps(a.marks, b.marks)
 }
 
+// And so a mark that was taken back makes no difference to any later article's score.
+pub proof fn same_marks_give_same_score(
+  a: Profile,
+  b: Profile,
+  samples: [Terms],
+  archive: Archive,
+  article: Terms,
+) {
+  require a.is_learned_from(samples, archive), b.is_learned_from(samples, archive)
+  require a.marks == b.marks
+  claim a.exact_score(article) == b.exact_score(article)
+
+  prove every word: Text { a.exact_interest(word) == b.exact_interest(word) } by {
+    same_marks_give_same_profile(a, b, samples, archive, word)
+  }
+}
+
 // ## Matching
 
 // A word's average weight in the liked clippings, less a penalty for the disliked ones. One of
@@ -170,10 +187,24 @@ fn Profile.interest_in(self, word: Str) -> Score {
 
 // The article's average cosine similarity to the liked clippings, less the penalty.
 pub fn Profile.score(self, article: Terms) -> Score {
+  claim result == @exact_score(article)
+
   var total = 0
   for word, weight in article { total += weight * @interest_in(word) }
 
   total / terms.unit
+}
+
+// README.md's formula. Weights are in ten-thousandths, and scores in millionths.
+pub spec fn Profile.exact_score(self, article: Terms) -> Int {
+  article.entry_list().sum(term => term.value * @exact_interest(term.key)) / 10_000
+}
+
+spec fn Profile.exact_interest(self, word: Str) -> Int {
+  penalty_divisor = max(@liked.clippings, 2 * @disliked.clippings)
+  if @liked.clippings == 0 or penalty_divisor == 0 { return 0 }  // A real profile has a sample.
+  (@liked.weights.get(word) else 0) * 100 / @liked.clippings
+    - (@disliked.weights.get(word) else 0) * 100 / penalty_divisor
 }
 
 // Returns the words that add most to the article's score, from the strongest down.

@@ -4,7 +4,7 @@ import server/store
 import ./article { Article, Reference }
 import ./mailbox { Delivery, Follower, Letter, Mailbox, Number }
 import ./pace { Pace, Wanted }
-import ./profile { Profile, Verdict }
+import ./profile { Archive, Profile, Verdict }
 import ./rejection { Rejection }
 import ./terms { Terms }
 
@@ -81,10 +81,22 @@ pub State is saved_state.Stored {
 
     kept_counts_only_rise = tx.keeps_rule("a delivery that was sent stays sent", counts_only_rise)
     proved require kept_counts_only_rise
+
+    // The rest are proved for every change, and never run.
+    if tx.skips_proof { return }
+
+    // While a subscription lasts, its profile is what its samples and present marks give.
+    proved require every reader: Reader, samples: List<Terms> {
+      if before.has_learned(reader, samples) and after.profiles.row(reader) is not none {
+        after.has_learned(reader, samples)
+      }
+    }
   }
 }
 
 // ## Subscriptions
+
+spec fn State.is_subscribed(self, reader: Reader) -> Bool { @profiles.row(reader) is not none }
 
 // Whether everything but this reader's profile and pace is as it was.
 spec fn State.changed_only_subscription(self, was: State, reader: Reader) -> Bool {
@@ -97,6 +109,15 @@ spec fn State.changed_only_subscription(self, was: State, reader: Reader) -> Boo
 
 pub fn State.subscribe(edit self, reader: Reader, profile: Profile, wanted: Wanted) {
   claim @changed_only_subscription(old self, reader)
+  claim if (old self).is_subscribed(reader) {
+    fails Rejection.subscribed
+  } else if not profile.is_within_quota() {
+    fails Rejection.full
+  } else {
+    succeeds
+      and identical(@profiles.row(reader), some(profile))
+      and @paces.row(reader) == Pace(wanted)
+  }
 
   if @profiles.has(reader) { fail Rejection.subscribed }
   if not profile.is_within_quota() { fail Rejection.full }
@@ -106,6 +127,8 @@ pub fn State.subscribe(edit self, reader: Reader, profile: Profile, wanted: Want
 
 pub fn State.unsubscribe(edit self, reader: Reader) {
   claim @changed_only_subscription(old self, reader)
+  claim succeeds == (old self).is_subscribed(reader)
+  claim if succeeds { not @is_subscribed(reader) and @paces.row(reader) is none }
 
   if not @profiles.has(reader) { fail Rejection.unsubscribed }
   @profiles.remove(reader)
@@ -114,6 +137,15 @@ pub fn State.unsubscribe(edit self, reader: Reader) {
 
 pub fn State.set_wanted(edit self, reader: Reader, wanted: Wanted) {
   claim @changed_only_subscription(old self, reader)
+  claim identical(@profiles, old @profiles)
+  claim if (old @paces).row(reader) is some(earlier) {
+    succeeds
+      and @paces.row(reader) is some(later)
+      and later.wanted == wanted
+      and later.threshold == earlier.threshold
+  } else {
+    fails Rejection.unsubscribed
+  }
 
   if not @paces.update(reader, pace => { pace.wanted = wanted }) { fail Rejection.unsubscribed }
 }
@@ -134,9 +166,57 @@ pub fn State.top_words(self, reader: Reader) -> List<(Text, F64)> {
 
 // ## Marks
 
+// Whether the reader's profile holds these samples, and the words of each article that they have
+// marked, and nothing else.
+spec fn State.has_learned(self, reader: Reader, samples: [Terms]) -> Bool {
+  @profiles.row(reader) is some(profile) and every archive: Archive {
+    if @is_archived(reader, archive) { profile.is_learned_from(samples, archive) }
+  }
+}
+
+// Whether the archive has the words of each of the reader's deliveries, under its number.
+spec fn State.is_archived(self, reader: Reader, archive: Archive) -> Bool {
+  every number: Number {
+    if @deliveries.row((reader, number)) is some(delivery)
+        and @articles.row(delivery.article) is some(article) {
+      archive.get(number) == article.terms
+    }
+  }
+}
+
+spec fn State.mark_on(self, reader: Reader, number: Number) -> Verdict? {
+  (try @profiles.row(reader)).marks.get(number)
+}
+
+spec fn State.can_mark(self, reader: Reader, number: Number) -> Bool {
+  @is_subscribed(reader) and @mailboxes.row(reader) is some(mailbox) and 1 <= number <= mailbox.sent
+}
+
+// Whether this is now the mark on one delivery, and the reader's profile has followed suit.
+spec fn State.has_set_mark(
+  self,
+  was: State,
+  reader: Reader,
+  number: Number,
+  mark: Verdict?,
+) -> Bool {
+  @mark_on(reader, number) == mark
+    and every other: Number {
+      other == number or @mark_on(reader, other) == was.mark_on(reader, other)
+    }
+    and every samples: List<Terms> {
+      if was.has_learned(reader, samples) { @has_learned(reader, samples) }
+    }
+}
+
 pub fn State.mark(edit self, reader: Reader, number: Number, verdict: Verdict) {
   claim @changed_only_subscription(old self, reader)
   claim identical(@paces, old @paces)
+  claim (succeeds or fails Rejection.full) == (old self).can_mark(reader, number)
+  claim if succeeds { @has_set_mark(old self, reader, number, verdict) }
+  claim if succeeds {
+    @profiles.row(reader) is some(marked) and marked.is_within_quota()
+  }
 
   var profile = @profile(reader)
   profile.mark(number, @sent_terms(reader, number), verdict)
@@ -147,6 +227,8 @@ pub fn State.mark(edit self, reader: Reader, number: Number, verdict: Verdict) {
 pub fn State.unmark(edit self, reader: Reader, number: Number) {
   claim @changed_only_subscription(old self, reader)
   claim identical(@paces, old @paces)
+  claim succeeds == (old self).can_mark(reader, number)
+  claim if succeeds { @has_set_mark(old self, reader, number, none) }
 
   var profile = @profile(reader)
   profile.unmark(number, @sent_terms(reader, number))
