@@ -242,6 +242,23 @@ pub type Publication = new | repeat
 // A repeat changes nothing, so a publisher that got no reply can safely send an article again.
 pub fn State.publish(edit self, reference: Reference, article: Article) -> Publication {
   claim identical(@profiles, old @profiles)
+  claim if (old @articles).row(reference) is some(earlier) {
+    identical(self, old self)
+      and if earlier.text == article.text {
+        succeeds and result == :repeat
+      } else {
+        fails Rejection.conflict
+      }
+  } else {
+    succeeds and result == :new and @has_added(old self, reference, article)
+  }
+
+  // Every subscriber is offered the same words, weighted by counts that include this article.
+  claim if succeeds and result == :new {
+    counts = article.terms.keys().map(word => @exact_count(word))
+    weighted = terms.weighted_by_rarity(article.terms, counts, @articles.count_in(:all))
+    every reader: Reader { @was_offered(old self, reader, reference, weighted) }
+  }
 
   if @articles.get(reference) is some(earlier) {
     if earlier.text != article.text { fail Rejection.conflict }
@@ -249,18 +266,38 @@ pub fn State.publish(edit self, reference: Reference, article: Article) -> Publi
   }
 
   @articles.insert(reference, article)
-  for word, _ in article.terms { @articles_with_word.put(word, @count_with(word) + 1) }
+  for word, _ in article.terms {
+    invariant every other: Text {
+      is_done = article.terms.has(other) and not _rest.has(other)
+      @exact_count(other) == (old self).exact_count(other) + if is_done { 1 } else { 0 }
+    }
 
-  @offer_to_all(reference, @weighted_by_rarity(article.terms))
+    @articles_with_word.put(word, @count_with(word) + 1)
+  }
+
+  counts = @counts_with(article.terms.keys())
+  @offer_to_all(reference, terms.weighted_by_rarity(article.terms, counts, @articles.size()))
   :new
 }
 
-fn State.weighted_by_rarity(self, plain: Terms) -> Terms {
-  articles = @articles.size()
-  terms.weighted_by(plain, word => terms.rarity(word, @count_with(word), articles))
+// Whether the article has joined the others, and each of its words has been counted once.
+spec fn State.has_added(self, was: State, reference: Reference, article: Article) -> Bool {
+  identical(@articles.row(reference), some(article))
+    and @articles.differs_only_at(was.articles, reference)
+    and every word: Text {
+      @exact_count(word) == was.exact_count(word) + if article.terms.has(word) { 1 } else { 0 }
+    }
 }
 
+spec fn State.exact_count(self, word: Str) -> Int { @articles_with_word.row(word) else 0 }
+
 fn State.count_with(self, word: Str) -> Int { @articles_with_word.get(word) else 0 }
+
+fn State.counts_with(self, words: [Text]) -> List<Int> {
+  claim result == words.map(word => @exact_count(word))
+
+  words.map(word => @count_with(word))
+}
 
 fn State.offer_to_all(edit self, article: Reference, weighted: Terms) {
   claim every reader: Reader { @was_offered(old self, reader, article, weighted) }
@@ -281,7 +318,7 @@ fn State.offer_to_all(edit self, article: Reference, weighted: Terms) {
 }
 
 // Whether a subscriber got the article exactly if their own profile's score met their own
-// threshold.
+// threshold, and that threshold has moved to suit. Anyone else is left as they were.
 spec fn State.was_offered(
   self,
   was: State,
@@ -289,17 +326,26 @@ spec fn State.was_offered(
   article: Reference,
   weighted: Terms,
 ) -> Bool {
-  matched = was.mailbox(reader).matched
-  if was.paces.row(reader) is some(pace)
-      and was.profiles.row(reader) is some(profile)
-      and profile.score(weighted) >= pace.threshold {
-    @mailbox(reader).matched == matched + 1
-      and @deliveries.row((reader, @mailbox(reader).matched)) is some(delivery)
-      and delivery.article == article
-      and delivery.score == profile.score(weighted)
-  } else {
-    @mailbox(reader).matched == matched
-  }
+  earlier = was.mailbox(reader)
+  later = @mailbox(reader)
+  pace = was.paces.row(reader) else return later == earlier and @paces.row(reader) is none
+  profile = was.profiles.row(reader) else return false
+  score = profile.exact_score(weighted)
+
+  @paces.row(reader) is some(moved)
+    and moved.wanted == pace.wanted
+    and moved.threshold == pace.next_threshold(score)
+    and later.sent == earlier.sent
+    and later.follower == earlier.follower
+    and if score >= pace.threshold {
+      later.matched == earlier.matched + 1
+        and @deliveries.row((reader, later.matched)) is some(delivery)
+        and delivery.article == article
+        and delivery.score == score
+        and delivery.threshold == pace.threshold
+    } else {
+      later.matched == earlier.matched
+    }
 }
 
 // Delivers a new article to a subscriber if it meets their threshold.

@@ -27,10 +27,15 @@ pub fn of(text: Str) -> Terms {
   scaled_to_unit(counts.map((word, count) => (word, 1.0 + F64(count).ln())))
 }
 
-// Multiplies each weight by its word's rarity.
-pub fn weighted_by(terms: Terms, rarity_of: fn(Str) -> F64) -> Terms {
+// Multiplies each weight by its word's rarity. There's a count for each word, in the same order.
+pub fn weighted_by_rarity(terms: Terms, articles_with_word: [Int], articles: Int) -> Terms {
+  require articles_with_word.size == terms.size
+
   var strengths = List<(Text, F64)>()
-  for word, weight in terms { strengths.push((word, F64(weight) * rarity_of(word))) }
+  for word, weight in terms {
+    count = articles_with_word[strengths.size]
+    strengths.push((word, F64(weight) * rarity(word, count, articles)))
+  }
 
   scaled_to_unit(strengths)
 }

@@ -14,10 +14,7 @@ test "a repeated word weighs more, but less than in proportion" {
 }
 
 test "a rare word outweighs a common one" {
-  weighted = weighted_by(of("town town town cholera"), word => {
-    rarity(word, if word == "town" { 990 } else { 3 }, 1_000)
-  })
-
+  weighted = weighted_by_rarity(of("town town town cholera"), [990, 3], 1_000)
   expect weighted == Terms.of_pairs([("town", 39), ("cholera", 9_999)])
 }
 
