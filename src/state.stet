@@ -91,8 +91,51 @@ pub State is saved_state.Stored {
         after.has_learned(reader, samples)
       }
     }
+
+    // A threshold moves only as an article is published.
+    proved require every reader: Reader {
+      if before.is_valid()
+          and before.paces.row(reader) is some(earlier)
+          and after.paces.row(reader) is some(later) {
+        later.threshold == earlier.threshold or not identical(after.articles, before.articles)
+      }
+    }
+
+    proved require if before.is_valid() { after.is_valid() }
   }
 }
+
+spec fn State.is_valid(self) -> Bool {
+  every reader: Reader {
+    // Otherwise they'd be offered nothing, or publishing would panic.
+    @is_subscribed(reader) == (@paces.row(reader) is not none)
+      and @has_every_delivery(reader)
+      and @has_no_article_twice(reader)
+  }
+}
+
+// Whether each number that the reader's mailbox has counted, and no other, has a delivery whose
+// article can be sent.
+spec fn State.has_every_delivery(self, reader: Reader) -> Bool {
+  every number: Number {
+    is_counted = 1 <= number <= (@mailboxes.row(reader)?.matched else 0)
+    match @deliveries.row((reader, number)) {
+      some(delivery) => is_counted and @articles.row(delivery.article) is not none
+      none => not is_counted
+    }
+  }
+}
+
+spec fn State.has_no_article_twice(self, reader: Reader) -> Bool {
+  every first: Number, second: Number {
+    if @deliveries.row((reader, first)) is some(a)
+        and @deliveries.row((reader, second)) is some(b) {
+      first == second or a.article != b.article
+    }
+  }
+}
+
+pub proof fn new_state_is_valid() { claim State.new().is_valid() }
 
 // ## Subscriptions
 
@@ -308,8 +351,7 @@ fn State.offer_to_all(edit self, article: Reference, weighted: Terms) {
       if readers[..done].has(other) {
         @was_offered(old self, other, article, weighted)
       } else {
-        @mailboxes.row(other) == (old @mailboxes).row(other)
-          and @paces.row(other) == (old @paces).row(other)
+        @has_same_mail(old self, other) and @paces.row(other) == (old @paces).row(other)
       }
     }
 
@@ -326,25 +368,41 @@ spec fn State.was_offered(
   article: Reference,
   weighted: Terms,
 ) -> Bool {
-  earlier = was.mailbox(reader)
-  later = @mailbox(reader)
-  pace = was.paces.row(reader) else return later == earlier and @paces.row(reader) is none
+  pace =
+    was.paces.row(reader) else return @has_same_mail(was, reader) and @paces.row(reader) is none
   profile = was.profiles.row(reader) else return false
   score = profile.exact_score(weighted)
 
   @paces.row(reader) is some(moved)
     and moved.wanted == pace.wanted
     and moved.threshold == pace.next_threshold(score)
-    and later.sent == earlier.sent
-    and later.follower == earlier.follower
     and if score >= pace.threshold {
-      later.matched == earlier.matched + 1
-        and @deliveries.row((reader, later.matched)) is some(delivery)
+      @has_one_more_delivery(was, reader)
+        and @deliveries.row((reader, @mailbox(reader).matched)) is some(delivery)
         and delivery.article == article
         and delivery.score == score
         and delivery.threshold == pace.threshold
     } else {
-      later.matched == earlier.matched
+      @has_same_mail(was, reader)
+    }
+}
+
+spec fn State.has_same_mail(self, was: State, reader: Reader) -> Bool {
+  @mailboxes.row(reader) == was.mailboxes.row(reader) and every number: Number {
+    @deliveries.row((reader, number)) == was.deliveries.row((reader, number))
+  }
+}
+
+// The new one isn't counted as sent.
+spec fn State.has_one_more_delivery(self, was: State, reader: Reader) -> Bool {
+  earlier = was.mailbox(reader)
+  later = @mailbox(reader)
+  later.matched == earlier.matched + 1
+    and later.sent == earlier.sent
+    and later.follower == earlier.follower
+    and every number: Number {
+      number == later.matched
+        or @deliveries.row((reader, number)) == was.deliveries.row((reader, number))
     }
 }
 
