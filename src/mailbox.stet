@@ -26,6 +26,7 @@ pub type Mailbox {
   pub readonly sent: Int = 0,
   pub readonly follower: Follower = 0,
 } where 0 <= sent <= matched
+  claim every method except [take_unsent] { @sent == old @sent }
 
 pub Mailbox is store.Row
 
@@ -42,6 +43,8 @@ pub fn Mailbox.follow(edit self) -> Follower {
 }
 
 pub fn Mailbox.has_news_for(self, follower: Follower) -> Bool {
+  claim if @sent < @matched { result }
+
   follower != @follower or @sent < @matched
 }
 

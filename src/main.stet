@@ -10,8 +10,17 @@ import server/config
 import server/listener
 import server/saved_state
 import server/saved_state_disk
-import ./state { database }
+import ./following
+import ./mailbox { Mailbox }
+import ./state { database, State }
 import ./talk
+
+// There's one way for a delivery to be counted as sent, and one way for it to be sent.
+claim never uses Mailbox.take_unsent except [State.take_unsent]
+claim never uses State.take_unsent except [following.save_as_sent]
+claim never uses following.save_as_sent except [following.send_until_request]
+claim never uses following.send_letters except [following.send_until_request]
+claim never uses following.send_match except [following.send_letters]
 
 data Options is cli.Cli {
   listen: net.Address,  // where clients connect

@@ -32,6 +32,8 @@ pub fn top_words(words: [(Text, F64)]) -> Text {
   "OK{words.map(((word, weight)) => " {word}={weight.to_fixed(3)}").join("")}"
 }
 
+pub fn match_line(letter: Letter) -> Text { "MATCH {describe(letter)}\n" }
+
 // What follows MATCH, or the OK of a READ.
 pub fn describe(letter: Letter) -> Text {
   Letter { number, delivery, text } = letter
