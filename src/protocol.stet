@@ -1,6 +1,6 @@
 // Parses the lines that clients send. README.md describes the protocol.
 import ./article { Clipping, Reference }
-import ./mailbox { Number }
+import ./commands { Change, Query }
 import ./pace { Wanted }
 import ./profile { Verdict }
 import ./rejection { Rejection }
@@ -14,15 +14,9 @@ pub type PublisherRequest = publish(Reference, Clipping)
 pub type ReaderRequest =
   | sample(Clipping)
   | subscribe(Wanted)
-  | unsubscribe
-  | want(Wanted)
-  | status
   | follow
-  | reread(Number)
-  | mark(Number, Verdict)
-  | unmark(Number)
-  | marks
-  | profile
+  | change(Change)
+  | query(Query)
 
 // Returns the role that the client asks for, and its token.
 pub fn parse_sign_in(line: [u8]) -> (Role, Str)? {
@@ -47,18 +41,18 @@ pub fn parse_reader_request(line: [u8]) -> ReaderRequest {
   match split_command(line) {
     ("SAMPLE", text) => :sample(valid(Clipping.of(text)))
     ("SUBSCRIBE", wanted) => :subscribe(parse_wanted(wanted))
-    ("WANT", wanted) => :want(parse_wanted(wanted))
-    ("UNSUBSCRIBE", "") => :unsubscribe
-    ("STATUS", "") => :status
+    ("WANT", wanted) => :change(:want(parse_wanted(wanted)))
+    ("UNSUBSCRIBE", "") => :change(:unsubscribe)
+    ("STATUS", "") => :query(:status)
     ("FOLLOW", "") => :follow
-    ("READ", number) => :reread(parse_number(number))
+    ("READ", number) => :query(:reread(parse_number(number)))
     ("MARK", arguments) => {
       (number, verdict) = first_word(arguments)
-      :mark(parse_number(number), valid(Verdict.from_name(verdict)))
+      :change(:mark(parse_number(number), valid(Verdict.from_name(verdict))))
     }
-    ("UNMARK", number) => :unmark(parse_number(number))
-    ("MARKS", "") => :marks
-    ("PROFILE", "") => :profile
+    ("UNMARK", number) => :change(:unmark(parse_number(number)))
+    ("MARKS", "") => :query(:marks)
+    ("PROFILE", "") => :query(:profile)
     else => fail Rejection.unknown
   }
 }

@@ -1,10 +1,12 @@
 // The session of a publisher that has signed in.
 import server/listener
 import server/rules
+import server/saved_state
 import ./article { Article }
 import ./protocol
 import ./replies
-import ./state { database }
+import ./state { database, State }
+import ./terms
 
 pub fn serve(edit connection: listener.Connection) {
   loop {
@@ -16,6 +18,16 @@ pub fn serve(edit connection: listener.Connection) {
 }
 
 fn respond(line: [u8]) -> Text {
+  // An OK means that this line's article was published, and saved.
+  claim if succeeds {
+    saved_state.Database.change returned _ and State.publish returned _
+  }
+
+  claim before State.publish(_, name, offered) {
+    protocol.parse_publisher_request(line) returned :publish(name, offered.text)
+      and identical(offered.terms, terms.of(offered.text))
+  }
+
   :publish(reference, text) = protocol.parse_publisher_request(line)
   article = Article(text)
   publication = database.change(rules.no_caller(), (state, _) => state.publish(reference, article))

@@ -3,10 +3,11 @@ import server/listener
 import server/rules
 import server/store
 import ./article { Clipping }
+import ./commands
 import ./following
 import ./mailbox { Follower }
 import ./pace { Wanted }
-import ./profile { Profile }
+import ./profile { Archive, Profile }
 import ./protocol
 import ./rejection { Rejection }
 import ./replies
@@ -22,6 +23,16 @@ type Session {
 }
 
 pub fn serve(edit connection: listener.Connection, reader: Reader) {
+  // Whatever the client sends, it acts for this reader.
+  claim before commands.answer(_, who, _) { who == reader }
+  claim before State.subscribe(_, who, _, _) { who == reader }
+  claim before State.follow(_, who) { who == reader }
+  claim before following.send_until_request(_, who, _) { who == reader }
+  claim before State.mark(_, who, _, _) { who == reader }
+  claim before State.unmark(_, who, _) { who == reader }
+  claim before State.set_wanted(_, who, _) { who == reader }
+  claim before State.unsubscribe(_, who) { who == reader }
+
   var session = Session { reader }
   loop {
     connection.mark_idle()
@@ -39,22 +50,10 @@ fn Session.respond(edit self, line: [u8]) -> Text {
   match protocol.parse_reader_request(line) {
     :sample(text) => @add_sample(text)
     :subscribe(wanted) => @subscribe(wanted)
-    :unsubscribe => save(state => state.unsubscribe(@reader))
-    :want(wanted) => save(state => state.set_wanted(@reader, wanted))
     :follow => @follow()
-    :reread(number) => {
-      letter = store.read_state(database.state(), state => state.sent_letter(@reader, number))
-      "OK {replies.describe(letter)}"
-    }
-    :mark(number, verdict) => save(state => state.mark(@reader, number, verdict))
-    :unmark(number) => save(state => state.unmark(@reader, number))
-    :marks => replies.marks(database.state().profile(@reader))
-    :profile =>
-      replies.top_words(store.read_state(database.state(), state => state.top_words(@reader)))
-    :status => {
-      state = database.state()
-      replies.status(state.pace(@reader), state.mailbox(@reader))
-    }
+    :change(change) => save(state => commands.apply(edit state, @reader, change))
+    :query(query) =>
+      store.read_state(database.state(), state => commands.answer(state, @reader, query))
   }
 }
 
@@ -66,6 +65,13 @@ fn Session.add_sample(edit self, text: Clipping) -> Text {
 }
 
 fn Session.subscribe(edit self, wanted: Wanted) -> Text {
+  // A subscription starts from just the samples that were set aside.
+  claim before State.subscribe(_, who, first, rate) {
+    who == old @reader and rate == wanted and every archive: Archive {
+      first.is_learned_from((old @samples).map(sample => terms.of(sample)), archive)
+    }
+  }
+
   if @samples.is_empty() { fail Rejection.empty }
   profile = Profile(@samples.map(sample => terms.of(sample)))
   reply = save(state => state.subscribe(@reader, profile, wanted))

@@ -24,6 +24,15 @@ pub data Tokens { publishers: config.Tokens, readers: config.Tokens }
 // A first line that doesn't sign in closes the connection, since the client may be speaking some
 // other protocol.
 pub fn handle_connection(edit connection: listener.Connection, tokens: Tokens) {
+  // A session follows a valid token for its role, and a reader's has that token's name.
+  claim before reader.serve(_, name) {
+    last auth_throttle.verify_token_text(_, _, tokens.readers) returned :valid(name)
+  }
+
+  claim before publisher.serve(_) {
+    last auth_throttle.verify_token_text(_, _, tokens.publishers) returned :valid(_)
+  }
+
   connection.mark_idle()
 
   // The idle timeout alone would start again with each byte.

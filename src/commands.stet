@@ -1,0 +1,36 @@
+// What a reader's commands do with the state, apart from those that need their session.
+import ./mailbox { Number }
+import ./pace { Wanted }
+import ./profile { Verdict }
+import ./replies
+import ./state { Reader, State }
+
+pub type Change = unsubscribe | want(Wanted) | mark(Number, Verdict) | unmark(Number)
+pub type Query = status | reread(Number) | marks | profile
+
+pub fn apply(edit state: State, reader: Reader, change: Change) {
+  claim if succeeds {
+    match change {
+      :unsubscribe => State.unsubscribe(_, reader) returned _
+      :want(wanted) => State.set_wanted(_, reader, wanted) returned _
+      :mark(number, verdict) => State.mark(_, reader, number, verdict) returned _
+      :unmark(number) => State.unmark(_, reader, number) returned _
+    }
+  }
+
+  match change {
+    :unsubscribe => state.unsubscribe(reader)
+    :want(wanted) => state.set_wanted(reader, wanted)
+    :mark(number, verdict) => state.mark(reader, number, verdict)
+    :unmark(number) => state.unmark(reader, number)
+  }
+}
+
+pub fn answer(state: State, reader: Reader, query: Query) -> Text {
+  match query {
+    :status => replies.status(state.pace(reader), state.mailbox(reader))
+    :reread(number) => "OK {replies.describe(state.sent_letter(reader, number))}"
+    :marks => replies.marks(state.profile(reader))
+    :profile => replies.top_words(state.top_words(reader))
+  }
+}
