@@ -215,13 +215,22 @@ pub fn Profile.strongest_words(self, article: Terms, count: Size) -> List<Text> 
   ranked.first_items(count).map(((_, word)) => word)
 }
 
+pub fn Profile.liked_words(self) -> List<Text> { @liked.weights.keys() }
+
 // Returns the words that the reader is most interested in, with that interest times their rarity.
-pub fn Profile.top_words(self, count: Size, rarity_of: fn(Str) -> F64) -> List<(Text, F64)> {
+// There's a count for each of `liked_words`.
+pub fn Profile.top_words(
+  self,
+  count: Size,
+  articles_with_word: [Int],
+  articles: Int,
+) -> List<(Text, F64)> {
   var ranked = List<(Text, F64)>()
-  for word, _ in @liked.weights {
+  for i, word in @liked_words() {
     interest = @interest_in(word)
     if interest > 0 {
-      ranked.push((word, F64(interest) / F64(perfect_score) * rarity_of(word)))
+      rarity = terms.rarity(word, articles_with_word[i], articles)
+      ranked.push((word, F64(interest) / F64(perfect_score) * rarity))
     }
   }
 

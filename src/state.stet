@@ -1,4 +1,6 @@
 // The stored data, and the rules that every change to it has to follow.
+part independence
+
 import server/saved_state
 import server/store
 import ./article { Article, Reference }
@@ -202,9 +204,15 @@ pub fn State.profile(self, reader: Reader) -> Profile {
 }
 
 pub fn State.top_words(self, reader: Reader) -> List<(Text, F64)> {
-  articles = @articles.size()
-  @profile(reader)
-    .top_words(words_per_summary, word => terms.rarity(word, @count_with(word), articles))
+  claim if @profiles.row(reader) is some(own) {
+    counts = own.liked_words().map(word => @exact_count(word))
+    succeeds and identical(result, own.top_words(20, counts, @articles.count_in(:all)))
+  } else {
+    fails Rejection.unsubscribed
+  }
+
+  profile = @profile(reader)
+  profile.top_words(words_per_summary, @counts_with(profile.liked_words()), @articles.size())
 }
 
 // ## Marks
@@ -382,6 +390,7 @@ spec fn State.was_offered(
         and delivery.article == article
         and delivery.score == score
         and delivery.threshold == pace.threshold
+        and delivery.words == profile.strongest_words(weighted, words_per_delivery)
     } else {
       @has_same_mail(was, reader)
     }
