@@ -62,6 +62,22 @@ test "a token works only for its own role" {
   })
 }
 
+test "a reader whose token is taken away is locked out, and a new token finds what they missed" {
+  with_server(() => {
+    subscribe("ann", "Fire")
+    kill()
+    start(["READERS=bo:{token_of("bo")}"])
+    expect send("locked-out", "READER {token_of("ann")}") == "ERR denied"
+    publish_fires(1)
+
+    kill()
+    start(["READERS=ann:{token_of("new")}"])
+    expect send("old", "READER {token_of("ann")}") == "ERR denied"
+    expect send("new", "READER {token_of("new")}") == "OK ann"
+    expect numbers_in(send("new", "FOLLOW")) == [1]
+  })
+}
+
 test "a shutdown says goodbye to an idle client" {
   with_server(() => {
     sign_in_publisher("press")
@@ -188,6 +204,17 @@ test "a subscription needs 1 to 20 samples with words, and 1 to 1,000 wanted" {
   })
 }
 
+test "samples belong to their connection, and go when it closes" {
+  with_server(() => {
+    for name in ["desk", "laptop"] { sign_in_reader(name, "ann") }
+    expect send("desk", "SAMPLE Fire") == "OK 1"
+    expect send("laptop", "SUBSCRIBE 10") == "ERR empty"
+    close("desk")
+    sign_in_reader("desk", "ann")
+    expect send("desk", "SUBSCRIBE 10") == "ERR empty"
+  })
+}
+
 test "when a reader subscribes on two connections at once, only one succeeds" {
   with_server(() => {
     for i in 0..2 { sign_in_reader("ann-{i}", "ann") }
@@ -264,6 +291,19 @@ test "matches wait for a reader who's away, and don't come again after a restart
     start([])
     sign_in_reader("later", "ann")
     expect send("later", "FOLLOW") == "OK 20"
+  })
+}
+
+test "deliveries outlast their subscription, and a later one can mark them" {
+  with_server(() => {
+    subscribe("ann", "Fire")
+    publish_fires(2)
+    expect send("ann", "UNSUBSCRIBE") == "OK"
+    expect numbers_in(send("ann", "FOLLOW")) == [1, 2]
+
+    expect send("ann", "SAMPLE Flood\nSUBSCRIBE 10\nMARK 1 useful") == "OK 1\nOK\nOK"
+    expect send("press", "PUBLISH later Fire") == "OK new"
+    expect receive("ann") == "MATCH 3 later 0.500000 0.100000 fire Fire"
   })
 }
 
@@ -548,6 +588,18 @@ test "a client has a minute to finish a line, even a follower" {
     if each(true, false) { expect send("ann", "FOLLOW") == "OK 0" }
     _ = write_bytes("ann", "STAT", 100ms)
     expect goodbye_after(1m, "ann") == "BYE idle"
+  })
+}
+
+test "a delivery doesn't give a follower longer to finish a line" {
+  with_server(() => {
+    subscribe("ann", "Fire")
+    expect send("ann", "FOLLOW") == "OK 0"
+    _ = write_bytes("ann", "STAT", 100ms)
+    wait(40s)
+    publish_fires(1)
+    expect numbers_in(receive("ann")) == [1]
+    expect goodbye_after(20s, "ann") == "BYE idle"
   })
 }
 
