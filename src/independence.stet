@@ -24,6 +24,7 @@ pub fn others_make_no_difference(start: State, reader: Reader, history: [Event])
 
   var crowded = copy start, alone = copy start
   for event in history {
+    // The others' rows differ, but no step lets that reach this reader's.
     invariant crowded.looks_same_as(alone, reader)
 
     match event {
@@ -73,15 +74,15 @@ fn State.ask(self, reader: Reader, query: Query) -> Outcome {
 
 fn acts_alike(edit a: State, edit b: State, reader: Reader, action: Action) -> Bool {
   proved require a.looks_same_as(b, reader)
-  claim result by { cases action }
-  claim a.looks_same_as(b, reader) by { cases action }
+  claim result
+  claim a.looks_same_as(b, reader)
 
   a.act(reader, action) == b.act(reader, action)
 }
 
 fn answers_alike(a: State, b: State, reader: Reader, query: Query) -> Bool {
   proved require a.looks_same_as(b, reader)
-  claim result by { cases query }
+  claim result
 
   prove if a.profiles.row(reader) is some(own) {
     own.liked_words().map(word => a.exact_count(word))

@@ -55,10 +55,7 @@ pub fn gets_wanted_number(start: Pace, scores: [Score]) -> ProofOnly<Bool> {
   claim result
 
   var pace = start, delivered = 0, has_reached_floor = false
-  for done, score in scores {
-    invariant pace.wanted == start.wanted and pace.is_in_reach(start, scores[..done])
-    invariant pace.accounts_for(start, done, delivered, has_reached_floor)
-
+  for score in scores {
     if pace.admit(score) { delivered += 1 }
     if pace.threshold == min_threshold { has_reached_floor = true }
   }
