@@ -1,6 +1,7 @@
 // The session of a reader who has signed in.
 import server/listener
 import server/rules
+import server/saved_state
 import server/store
 import ./article { Clipping }
 import ./commands
@@ -47,6 +48,18 @@ pub fn serve(edit connection: listener.Connection, reader: Reader) {
 }
 
 fn Session.respond(edit self, line: [u8]) -> Text {
+  claim before commands.apply(_, _, asked) {
+    protocol.parse_reader_request(line) returned :change(asked)
+  }
+
+  claim before commands.answer(_, _, asked) {
+    protocol.parse_reader_request(line) returned :query(asked)
+  }
+
+  claim if succeeds and protocol.parse_reader_request(line) returns :change(_) {
+    commands.apply returned _ and saved_state.Database.change returned _
+  }
+
   match protocol.parse_reader_request(line) {
     :sample(text) => @add_sample(text)
     :subscribe(wanted) => @subscribe(wanted)
