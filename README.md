@@ -84,27 +84,47 @@ Rarity is learned from what's published, so the first few dozen articles are mat
 Publish some before the readers subscribe, if you can.
 
 ## What's proved, and what's tested
-These are proved of the functions that change the saved state, taking the store's word for its
-tables:
-- Marking, unmarking, subscribing, unsubscribing and `WANT` change nothing but that reader's own
-  profile and threshold settings. Publishing changes no profile, and a mark changes no threshold.
-- A new profile is the sum of its samples, and marking and unmarking keep it the sum of its samples
-  and present marks. So the same samples and marks give every word the same weight, whatever was
-  taken back on the way. That a mark is given the right article's words is only tested.
-- When an article is offered to the subscribers, each gets it exactly if their own profile's score
-  meets their own threshold. That `PUBLISH` offers it, and the score's formula, are only tested.
-- Every saved delivery has a score that met its reader's threshold as the article was published. An
-  article is matched to a reader at most once, deliveries and articles are never changed or removed,
-  and a reader's count of sent deliveries never goes back. These are also checked on every save.
-- Deliveries are handed over for sending in order, and are exactly those that the count moves past.
-- A delivery raises a threshold, unless the reader wants every article, and a miss lowers it, unless
-  it's at its floor. That the new threshold is saved, and settles at the wanted number, is only
-  tested.
+The numbers are those of the rules in NOTES.md. The proofs take the store's word for its tables and
+saves, and the listener's for its sockets. They cover the calls that don't panic.
 
-The rest is only tested: splitting words, scores (against a separate model), the protocol, that a
-connection acts for the reader who signed in, and that what's written to sockets comes once through
-races, crashes and power failures. test/run.py runs the built server with 500 followers and the
-largest texts and profile.
+1. **Readers are independent.** In any history, a reader gets the same profile, replies, refusals
+   and deliveries as if no other reader had done anything. That covers the commands in
+   src/independence.stet and src/commands.stet, and leaves out timing and failures of the store,
+   which all readers share. A connection acts only for the reader whose token signed it in.
+2. **A mark can be taken back exactly.** A subscription starts from just its samples, and after
+   every change its profile is the sum of those and of the articles that are marked. The same
+   samples and marks give every word the same weight, and every article the same score. `MARK` and
+   `UNMARK` change just the one mark, and no threshold. They work on any delivery that a subscriber
+   was sent, except that `MARK` may find the profile full. Neither it nor `SUBSCRIBE` saves a
+   profile that's over the quota. The quota's size, and that `MARK` is accepted up to it, are only
+   tested.
+3. **Every saved delivery met its reader's threshold** as the article was published.
+4. **Nothing is sent twice.** No reader has two deliveries of one article. Deliveries are saved as
+   sent before they're written to the connection, each once and in order, and the count of those
+   sent never goes back. What reaches the client through races, crashes and power failures is only
+   tested.
+5. **No match is lost.** A new article gets `OK` only once it's saved, along with a delivery for
+   exactly those subscribers whose own score meets their own threshold. A repeat changes nothing.
+   Deliveries and articles are never changed or removed. Only sending counts a delivery as sent, so
+   `FOLLOW` skips none, and all that are counted are then written unless the save reports a failure
+   or the connection or the server ends. That a follower is woken for them is only tested.
+6. **Thresholds steer.** Each new article moves and saves every subscriber's threshold by the rule
+   above, and nothing else moves one. Over any run of articles with the same `wanted`, the reader
+   gets that many, plus one for each 0.005 that the threshold rose or less one for each that it
+   fell, or fewer if it reached its floor. It never climbs 0.005 past the best score, so the excess
+   is bounded.
+
+A score is proved to follow its formula, given the weights of the words, and each article is proved
+to be counted once for each of its words. Splitting a text into words, their weights and rarity, and
+which words are shown are only tested, and the scores are also compared with a separate model.
+
+Every save is also checked as it's made: that a delivery met its threshold and is of a new article,
+that deliveries and articles stay as they are, and that a reader's counts don't go back. The rest
+of what's proved of saved data is by induction from an empty store, and isn't checked at run time.
+
+Parsing requests, the wording of replies, `ERR down` and `ERR unsure`, the timeouts and the other
+limits are only tested. test/run.py runs the built server with 500 followers, the largest texts and
+profile, and a backlog of 2,500 deliveries.
 
 On four cores, publishing a 200-word article took 3 ms with 12 subscribers and 20 ms with 1,000.
 Profiles are in memory. Articles, word counts and deliveries are on disk, and are kept for good.
@@ -113,4 +133,6 @@ Profiles are in memory. Articles, word counts and deliveries are on disk, and ar
 - **terms**, **profile**, **pace** and **mailbox** have the rules for words, profiles, thresholds and
   the numbering of deliveries. **state** has the tables, and each change to them.
 - **talk** signs a connection in, and **publisher**, **reader** and **following** serve it.
-  **protocol** parses requests, and **replies** words the answers.
+  **protocol** parses requests, **commands** carries out a reader's, and **replies** words the
+  answers.
+- **independence** is a part of state that never runs. It holds the proof of rule 1.
