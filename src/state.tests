@@ -32,6 +32,16 @@ test "even an archive's first article doesn't match on filler words alone" {
   expect state.mailbox("ann").matched == 0
 }
 
+test "a sample in plain letters finds an article that was printed with ligatures" {
+  var state = State {}
+  state.subscribe_to("ann", "diarrhoea")
+  state.subscribe_to("bo", "Caesar")
+  state.print("a", "Diarrhœa")
+  state.print("b", "CÆSAR")
+  expect state.mailbox("ann").matched == 1
+  expect state.mailbox("bo").matched == 1
+}
+
 test "an article with no words matches nobody" {
   var state = State {}
   state.subscribe_to("ann", "Fire")
