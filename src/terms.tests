@@ -6,6 +6,49 @@ test "words are runs of letters and digits, in any case or typography" {
   expect words_in("— * —").is_empty()
 }
 
+// Parts of a word as a printer or a scanner may give them, and as a reader would type them.
+const spellings: List<(Text, Text)> = [
+  ("a", "a"),
+  ("E", "e"),
+  ("é", "é"),
+  ("\u{301}", "\u{301}"),
+  ("\u{ad}", ""),
+  ("ſ", "s"),
+  ("ß", "ss"),
+  ("ﬀ", "ff"),
+  ("ﬁ", "fi"),
+  ("ﬂ", "fl"),
+  ("ﬃ", "ffi"),
+  ("ﬄ", "ffl"),
+  ("ﬅ", "st"),
+  ("ﬆ", "st"),
+  ("ĳ", "ij"),
+  ("Ĳ", "ij"),
+  ("æ", "ae"),
+  ("Æ", "ae"),
+  ("ǽ", "aé"),
+  ("Ǣ", "aē"),
+  ("œ", "oe"),
+  ("Œ", "oe"),
+  ("ꜳ", "aa"),
+  ("Ꜵ", "ao"),
+  ("ꜷ", "au"),
+  ("ꜹ", "av"),
+  ("ꜽ", "ay"),
+  ("ꝏ", "oo"),
+  ("ꜩ", "tz"),
+  ("ᵫ", "ue"),
+  ("ꝡ", "vy"),
+]
+
+test "however a word is printed, it's the word that a reader would type" {
+  for (first, typed_first) in spellings {
+    for (second, typed_second) in spellings {
+      expect words_in("e{first}{second}") == [unicode.nfc("e{typed_first}{typed_second}")]
+    }
+  }
+}
+
 test "a repeated word weighs more, but less than in proportion" {
   expect of("fire") == Terms.of_pairs([("fire", 10_000)])
   expect of("fire mill") == Terms.of_pairs([("fire", 7_071), ("mill", 7_071)])
