@@ -25,6 +25,9 @@
 - A word is a run of letters and digits. Case, ligatures, the long s and soft hyphens are ignored,
   and so is a word of over 64 bytes. There's no stemming, and a word that the printer broke across
   two lines counts as two unless the publisher joins it.
+- A text is split into words once, as it arrives, so that a mark can always be taken back exactly.
+  If a new version splits a word differently, older samples and articles keep the old form, which
+  new articles won't match. A reader gets the new form by subscribing again.
 - Samples don't count toward rarity, so one reader's can't affect another's scores.
 - A subscription is only compared with articles that are published after it starts.
 - A delivery names up to five words, and only ones that raised its score.

@@ -16,6 +16,21 @@ const filler_words: Set<Text> = Set.of([
 
 const filler_discount = 0.1
 
+// Unicode counts these as letters in their own right, so normalizing doesn't take them apart.
+const ligatures: Map<Char, Text> = Map.of_pairs([
+  ('æ', "ae"),
+  ('œ', "oe"),
+  ('ꜳ', "aa"),
+  ('ꜵ', "ao"),
+  ('ꜷ', "au"),
+  ('ꜹ', "av"),
+  ('ꜽ', "ay"),
+  ('ꝏ', "oo"),
+  ('ꜩ', "tz"),
+  ('ᵫ', "ue"),
+  ('ꝡ', "vy"),
+])
+
 pub type Weight = Int where 1 <= it <= unit
 pub type Terms = Map<Text, Weight>
 
@@ -61,11 +76,9 @@ fn scaled_to_unit(strengths: [(Text, F64)]) -> Terms {
   terms
 }
 
-// Normalizing turns old typography, such as the long s and ligatures, into plain letters.
 fn words_in(text: Str) -> List<Text> {
   var words = List<Text>(), word = ""
-  for c in "{unicode.fold_full(unicode.nfkc(text))} ".chars {
-    if unicode.is_default_ignorable(c) { continue }  // A soft hyphen doesn't end a word.
+  for c in "{in_plain_letters(text)} ".chars {
     if is_word_char(c) {
       word.push_char(c)
       continue
@@ -76,6 +89,18 @@ fn words_in(text: Str) -> List<Text> {
   }
 
   words
+}
+
+// Takes away case, soft hyphens and old typography, such as the long s and ligatures. Accents come
+// off their letters first, and go back on last.
+fn in_plain_letters(text: Str) -> Text {
+  var plain = ""
+  for c in unicode.fold_full(unicode.nfkd(text)).chars {
+    if unicode.is_default_ignorable(c) { continue }
+    if ligatures.get(c) is some(letters) { plain.add(letters) } else { plain.push_char(c) }
+  }
+
+  unicode.nfc(plain)
 }
 
 fn is_word_char(c: Char) -> Bool {
