@@ -42,6 +42,20 @@ test "a sample in plain letters finds an article that was printed with ligatures
   expect state.mailbox("bo").matched == 1
 }
 
+test "a word is found next to a footnote's number, a symbol or an invisible space" {
+  var state = State {}
+  state.subscribe_to("ann", "Cholera")
+  state.print("a", each("Cholera¹", "Cholera™", "l´cholera", "Asiatic\u{200b}cholera"))
+  expect state.mailbox("ann").matched == 1
+}
+
+test "a price of 1½ isn't taken for 11" {
+  var state = State {}
+  state.subscribe_to("ann", "11")
+  state.print("a", "1½")
+  expect state.mailbox("ann").matched == 0
+}
+
 test "an article with no words matches nobody" {
   var state = State {}
   state.subscribe_to("ann", "Fire")
