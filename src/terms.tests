@@ -6,6 +6,26 @@ test "words are runs of letters and digits, in any case or typography" {
   expect words_in("— * —").is_empty()
 }
 
+// No plane above these has punctuation, symbols or spaces.
+fn every_char() -> List<Char> {
+  List.filled_by(0x20000, code => u32(code)).filter_map(Char.of)
+}
+
+test "every symbol, punctuation mark and space ends a word, and adds nothing to the next" {
+  for c in every_char() {
+    label = unicode.category(c).label
+    if not (label[0] is 'P' | 'S' | 'Z' or label == "No" or c == '\u{200b}') { continue }
+    expect words_in("fire{c}mill") == ["fire", "mill"]
+    expect words_in(unicode.nfd("1{c}2")) == ["1", "2"]
+  }
+}
+
+test "no character puts a space or a comma in a word, which would break a MATCH line" {
+  for c in every_char() {
+    expect words_in("a{c}b").all(word => not word.has(' ') and not word.has(','))
+  }
+}
+
 // Parts of a word as a printer or a scanner may give them, and as a reader would type them.
 const spellings: List<(Text, Text)> = [
   ("a", "a"),
