@@ -6,6 +6,7 @@ import unicode
 // carries no more weight than a short one.
 pub const unit = 10_000
 const max_word_size = 64  // Anything longer is noise from the scanner.
+const zero_width_space = '\u{200b}'
 
 // Until an archive has some articles, counting can't show that these are common.
 const filler_words: Set<Text> = Set.of([
@@ -76,19 +77,36 @@ fn scaled_to_unit(strengths: [(Text, F64)]) -> Terms {
   terms
 }
 
+// It splits before normalizing, which would turn "™" into letters and "½" into digits. It splits
+// again afterward, because a few letters stand for a phrase.
 fn words_in(text: Str) -> List<Text> {
-  var words = List<Text>(), word = ""
-  for c in "{in_plain_letters(text)} ".chars {
-    if is_word_char(c) {
-      word.push_char(c)
-      continue
-    }
+  runs_in(text)
+    .flat_map(run => runs_in(in_plain_letters(run)))
+    .filter(word => word.size <= max_word_size)
+}
 
-    if 1 <= word.size <= max_word_size { words.push(word) }
-    word.clear()
+// Returns each run of letters and digits, with the accents and soft hyphens that are in it.
+fn runs_in(text: Str) -> List<Text> {
+  var runs = List<Text>(), run = ""
+  for c in "{text} ".chars {
+    if starts_word(c) or (not run.is_empty() and continues_word(c)) {
+      run.push_char(c)
+    } else if not run.is_empty() {
+      runs.push(replace(edit run, ""))
+    }
   }
 
-  words
+  runs
+}
+
+// A letter number is a Roman numeral, such as "Ⅻ".
+fn starts_word(c: Char) -> Bool {
+  unicode.is_letter(c) or unicode.is_digit(c) or unicode.category(c) is :letter_number
+}
+
+fn continues_word(c: Char) -> Bool {
+  unicode.category(c) is :nonspacing_mark | :spacing_mark
+    or (unicode.is_default_ignorable(c) and c != zero_width_space)
 }
 
 // Takes away case, soft hyphens and old typography, such as the long s and ligatures. Accents come
@@ -101,10 +119,4 @@ fn in_plain_letters(text: Str) -> Text {
   }
 
   unicode.nfc(plain)
-}
-
-fn is_word_char(c: Char) -> Bool {
-  unicode.is_letter(c)
-    or unicode.is_digit(c)
-    or unicode.category(c) is :nonspacing_mark | :spacing_mark
 }

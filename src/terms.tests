@@ -3,6 +3,7 @@ test "words are runs of letters and digits, in any case or typography" {
   expect words_in("Congreſs ﬁnds rail\u{ad}way") == ["congress", "finds", "railway"]
   expect words_in("Cafe\u{301} CAFÉ हिन्दी") == ["café", "café", "हिन्दी"]
   expect words_in("{"a".repeat(64)} {"b".repeat(65)}") == ["a".repeat(64)]
+  expect words_in("Louis Ⅻ, Mʳ Pitt, 1ˢᵗ") == ["louis", "xii", "mr", "pitt", "1st"]
   expect words_in("— * —").is_empty()
 }
 
