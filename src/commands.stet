@@ -18,6 +18,12 @@ pub fn apply(edit state: State, reader: Reader, change: Change) {
     }
   }
 
+  // It does nothing else, so marks and thresholds aren't lost as a side effect.
+  claim before State.unsubscribe(_, _) { change == :unsubscribe }
+  claim before State.set_wanted(_, _, wanted) { change == :want(wanted) }
+  claim before State.mark(_, _, number, verdict) { change == :mark(number, verdict) }
+  claim before State.unmark(_, _, number) { change == :unmark(number) }
+
   match change {
     :unsubscribe => state.unsubscribe(reader)
     :want(wanted) => state.set_wanted(reader, wanted)

@@ -10,8 +10,12 @@ import server/config
 import server/listener
 import server/saved_state
 import server/saved_state_disk
+import ./commands
 import ./following
 import ./mailbox { Mailbox }
+import ./publisher
+import ./reader
+import ./replies
 import ./state { database, State }
 import ./talk
 
@@ -21,6 +25,15 @@ claim never uses State.take_unsent except [following.save_as_sent]
 claim never uses following.save_as_sent except [following.send_until_request]
 claim never uses following.send_letters except [following.send_until_request]
 claim never uses following.send_match except [following.send_letters]
+claim never uses replies.match_line except [following.send_match]
+
+// Each of these changes is made only by the command that asks for it.
+claim never uses State.publish except [publisher.respond]
+claim never uses State.subscribe except [reader.Session.subscribe]
+claim never uses State.unsubscribe except [commands.apply]
+claim never uses State.set_wanted except [commands.apply]
+claim never uses State.mark except [commands.apply]
+claim never uses State.unmark except [commands.apply]
 
 data Options is cli.Cli {
   listen: net.Address,  // where clients connect

@@ -85,6 +85,11 @@ fn Session.subscribe(edit self, wanted: Wanted) -> Text {
     }
   }
 
+  // An OK means that the subscription was saved.
+  claim if succeeds {
+    State.subscribe returned _ and saved_state.Database.change returned _
+  }
+
   if @samples.is_empty() { fail Rejection.empty }
   profile = Profile(@samples.map(sample => terms.of(sample)))
   reply = save(state => state.subscribe(@reader, profile, wanted))
