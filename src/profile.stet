@@ -177,8 +177,8 @@ pub proof fn same_marks_give_same_score(
 // ## Matching
 
 // A word's average weight in the liked clippings, less a penalty for the disliked ones. One of
-// those counts as much as a liked one, until together they count half as much as all the liked. So
-// no number of useless marks can turn a profile against its own samples.
+// those counts as much as a liked one, until together they count half as much as all the liked.
+// That's enough to outweigh one sample among several.
 fn Profile.interest_in(self, word: Str) -> Score {
   scale = perfect_score / terms.unit
   @liked.weight(word) * scale / @liked.clippings

@@ -31,11 +31,19 @@ test "a useful mark brings in new words, and a useless one counts against its wo
   expect profile.strongest_words(terms.of("cholera tonic"), 5) == ["cholera"]
 }
 
-test "useless marks take away at most half of a sample's score" {
+test "useless marks take away at most half of a lone sample's score" {
   var profile = profile_of(["cholera"])
   for number in 1..=100 { profile.mark(number, terms.of("cholera"), :useless) }
 
   expect profile.score(terms.of("cholera")) == 500_000
+}
+
+test "useless marks can outweigh one sample among several" {
+  var profile = profile_of(["cholera", "fire", "flood"])
+  for number in 1..=2 { profile.mark(number, terms.of("cholera"), :useless) }
+
+  expect profile.score(terms.of("cholera")) == -166_667
+  expect profile.score(terms.of("fire")) == 333_333
 }
 
 const delivered = ["fire at the mill", "the mill, the mill", "flood", "fire at the mill"]
