@@ -12,6 +12,16 @@
   follows the deliveries that were made, which can't be taken back.
 - **Who may subscribe or publish?** Here, whoever the operator gave a token. A reader has one
   subscription, so someone with two subjects needs two tokens.
+- **May useless marks outweigh a sample?** Here they can, if there are several. With samples on
+  cholera, fires and floods, one useless mark on an article just like the first ends the matches on
+  cholera. The alternative is a smaller penalty, with which marks would teach more slowly.
+- **How fast should a threshold come down?** Here, by the wanted rate alone. A reader who wants 1 in
+  1,000 and meets a run of 100 close matches gets them all, and their threshold, then near 0.6,
+  takes 100,000 articles to return to 0.1. The alternative is to forgive an old excess.
+- **How much may one reader cost the others?** Here only their profile's size is limited, and not
+  their connections or requests. With a profile near the quota, each mark rewrites up to 25 MB, and
+  each `PROFILE` takes half a second and 40 MB. Sixty at once hold up publishing for seconds. The
+  alternative is a limit on each reader's connections.
 
 ## Rules that must always hold
 1. Nobody else's feedback changes my profile, or what I'm sent.
@@ -34,8 +44,8 @@
 - A delivery names up to five words, and only ones that raised its score.
 - A reader gets fewer deliveries than they want if too few articles score 0.02. `WANT` keeps the
   threshold where it is, and changes only how it moves from then on.
-- A profile holds up to 250,000 words and marks in all. Past that, `SUBSCRIBE` and `MARK` get
-  `ERR full`. `UNMARK` is never refused for that.
+- A profile holds up to 250,000 words and marks in all, where a word that's both liked and disliked
+  counts twice. Past that, `SUBSCRIBE` and `MARK` get `ERR full`, which `UNMARK` never does.
 - A connection's samples are dropped when it closes, or when `SUBSCRIBE` succeeds. To change the
   samples of a subscription, end it and start another.
 - Deliveries outlast `UNSUBSCRIBE`. Those that were waiting are still sent, the numbers carry on,
