@@ -97,7 +97,7 @@ saves, and the listener's for its sockets. They cover the calls that don't panic
    `UNMARK` change just the one mark, and no threshold. They work on any delivery that a subscriber
    was sent, except that `MARK` may find the profile full. Neither it nor `SUBSCRIBE` saves a
    profile that's over the quota. The quota's size, and that `MARK` is accepted up to it, are only
-   tested.
+   tested. No other command touches a mark, except that `UNSUBSCRIBE` removes them all.
 3. **Every saved delivery met its reader's threshold** as the article was published.
 4. **Nothing is sent twice.** No reader has two deliveries of one article. Deliveries are saved as
    sent before they're written to the connection, each once and in order, and the count of those
@@ -109,10 +109,11 @@ saves, and the listener's for its sockets. They cover the calls that don't panic
    `FOLLOW` skips none, and all that are counted are then written unless the save reports a failure
    or the connection or the server ends. That a follower is woken for them is only tested.
 6. **Thresholds steer.** Each new article moves and saves every subscriber's threshold by the rule
-   above, and nothing else moves one. Over any run of articles with the same `wanted`, the reader
-   gets that many, plus one for each 0.005 that the threshold rose or less one for each that it
-   fell, or fewer if it reached its floor. It never climbs 0.005 past the best score, so the excess
-   is bounded.
+   above, and nothing else moves one while its subscription lasts. Over any run of articles with the
+   same `wanted`, the reader gets that many in each 1,000, plus one for each 0.005 that the
+   threshold rose or less one for each that it fell. If it ever reached its floor, that's only an
+   upper limit. It never climbs 0.005 past the best score, so the excess is bounded, but that can be
+   nearly 200 deliveries, and a short run may be far from the wanted number.
 
 A score is proved to follow its formula, given the weights of the words, and each article is proved
 to be counted once for each of its words. Splitting a text into words, their weights and rarity, and
