@@ -1,37 +1,38 @@
 # Notes
 
 ## Open questions about the spec
-- **"The number of deliveries that its reader wants" has no unit.** Here it's a number for each
-  1,000 articles published, and not for each day, because back issues are digitized in bursts.
-- **"Arrives only once" can't be had together with "always arrives" over a connection that may
-  break.** The spec asks for the first, so a delivery is saved as sent before it's sent. Deliveries
-  are numbered 1, 2, 3, so a reader sees a gap and can ask for the one that was lost.
-- **What makes two articles the same?** Here, the publisher's reference. The same text under another
-  reference, such as a reprint, is another article and may be delivered too.
-- **Is the threshold part of the profile that taking back a mark restores?** Here it isn't. It
-  follows the deliveries that were made, which can't be taken back.
-- **Who may subscribe or publish?** Here, whoever the operator gave a token. A reader has one
-  subscription, so someone with two subjects needs two tokens.
-- **May useless marks outweigh a sample?** Here they can, if there are several. With samples on
-  cholera, fires and floods, one useless mark on an article just like the first ends the matches on
-  cholera. The alternative is a smaller penalty, with which marks would teach more slowly.
-- **How fast should a threshold come down?** Here, by the wanted rate alone. A reader who wants 1 in
-  1,000 and meets a run of 100 close matches gets them all, and their threshold, then near 0.6,
-  takes 100,000 articles to return to 0.1. The alternative is to forgive an old excess.
-- **How much may one reader cost the others?** Here only their profile's size is limited, and not
-  their connections or requests. With a profile near the quota, each mark rewrites up to 25 MB, and
-  each `PROFILE` takes half a second and 40 MB. Sixty at once hold up publishing for seconds. The
-  alternative is a limit on each reader's connections.
+There are none.
 
 ## Rules that must always hold
 1. Nobody else's feedback changes my profile, or what I'm sent.
-2. When I take back a mark, my profile is exactly what my samples and remaining marks would give.
+2. When I take back a mark, on a find or a delivery, my profile is exactly what my samples and
+   remaining marks would give.
 3. Every article that I'm sent met my threshold at the moment it was published.
-4. No article arrives twice, whatever reconnects, retries or crashes.
+4. No article reaches me twice, as a find or a delivery, whatever reconnects, retries or crashes.
 5. An article that meets my threshold is kept for me, even if I'm away or the server restarts.
 6. My threshold moves toward the number of deliveries that I asked for.
+7. A look back gives me exactly the best articles that I haven't had.
+8. Looking back never moves my threshold, and never changes what another reader is sent or finds.
 
 ## Other rules
+- A reader wants a number of deliveries for each 1,000 articles published, and not for each day,
+  because back issues are digitized in bursts.
+- "Only once" outranks "always arrives", so a delivery is saved as sent before it's sent. A reader
+  sees a gap in the numbers, and can ask for the one that was lost.
+- Two articles are the same if their references are. The same text under another reference, such as
+  a reprint, is another article, and may be delivered or found too.
+- Taking back a mark doesn't restore the threshold. That follows the deliveries that were made,
+  which can't be taken back.
+- Whoever the operator gave a token may subscribe or publish. A reader has one subscription, so
+  someone with two subjects needs two tokens.
+- Useless marks may outweigh a sample if there are several. With samples on cholera, fires and
+  floods, one useless mark on an article just like the first ends the matches on cholera.
+- A threshold comes down by the wanted rate alone, and an old excess isn't forgiven. A reader who
+  wants 1 in 1,000 and meets a run of 100 close matches gets them all, and their threshold, then
+  near 0.6, takes 100,000 articles to return to 0.1.
+- A reader's connections and requests aren't limited, apart from one look back at a time. With a
+  profile near the quota, each mark rewrites up to 25 MB, and each `PROFILE` takes half a second and
+  40 MB. Sixty at once hold up publishing for seconds.
 - A word is a run of letters and digits. Case, ligatures, the long s and soft hyphens are ignored,
   and so is a word of over 64 bytes. Fractions and raised or lowered digits, as in "1½" and
   "cholera¹", are left out like punctuation. There's no stemming, and a word that the printer broke
@@ -40,8 +41,11 @@
   If a new version splits a word differently, older samples and articles keep the old form, which
   new articles won't match. A reader gets the new form by subscribing again.
 - Samples don't count toward rarity, so one reader's can't affect another's scores.
-- A subscription is only compared with articles that are published after it starts.
-- A delivery names up to five words, and only ones that raised its score.
+- A subscription is only delivered articles that are published after it starts.
+- A look back uses the profile and the archive as they were when it began. Its finds are saved even
+  if the reader marks, unsubscribes or disconnects meanwhile.
+- A connection's later requests, and its `MATCH` lines if it's following, wait for its look back.
+- A delivery or a find names up to five words, and only ones that raised its score.
 - A reader gets fewer deliveries than they want if too few articles score 0.02. `WANT` keeps the
   threshold where it is, and changes only how it moves from then on.
 - A profile holds up to 250,000 words and marks in all, where a word that's both liked and disliked
