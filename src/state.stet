@@ -1,9 +1,10 @@
 // The stored data, and the rules that every change to it has to follow.
-part independence
+part independence, looking_back
 
 import server/saved_state
 import server/store
 import ./article { Article, Reference }
+import ./finds { Find }
 import ./mailbox { Delivery, Follower, Letter, Mailbox, Number }
 import ./pace { Pace, Wanted }
 import ./profile { Archive, Profile, Verdict }
@@ -28,6 +29,9 @@ pub type State {
 
   mailboxes: store.Table<Reader, Mailbox> = store.Table(),
   deliveries: store.Table<(Reader, Number), Delivery, store.OnDisk> = store.Table(),
+
+  // Each reader's are numbered from 1, with no gaps, and apart from their deliveries.
+  finds: store.Table<(Reader, Number), Find, store.OnDisk> = store.Table(),
 }
 
 pub State is store.Tables
