@@ -1,4 +1,5 @@
 // What a reader's commands do with the state, apart from those that need their session.
+import ./label { Label }
 import ./mailbox { Number }
 import ./pace { Wanted }
 import ./profile { Verdict }
@@ -6,7 +7,7 @@ import ./replies
 import ./state { Reader, State }
 
 pub type Change = unsubscribe | want(Wanted) | mark(Number, Verdict) | unmark(Number)
-pub type Query = status | reread(Number) | marks | profile
+pub type Query = status | reread(Label) | marks | profile | finds
 
 pub fn apply(edit state: State, reader: Reader, change: Change) {
   claim if succeeds {
@@ -35,7 +36,12 @@ pub fn apply(edit state: State, reader: Reader, change: Change) {
 pub fn answer(state: State, reader: Reader, query: Query) -> Text {
   match query {
     :status => replies.status(state.pace(reader), state.mailbox(reader))
-    :reread(number) => "OK {replies.describe(state.sent_letter(reader, number))}"
+    :reread(:delivery(number)) => "OK {replies.describe(state.sent_letter(reader, number))}"
+    :reread(:find(number)) => {
+      (find, text) = state.find_with_text(reader, number)
+      replies.find(number, find, text)
+    }
+    :finds => "OK {state.find_count(reader)}"
     :marks => replies.marks(state.profile(reader))
     :profile => replies.top_words(state.top_words(reader))
   }

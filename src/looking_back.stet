@@ -1,6 +1,7 @@
-// Searches the archive for the best articles that a reader hasn't had.
+// Searches the archive for the best articles that a reader hasn't had, and keeps them as finds.
 part of state
 
+import ./article { Clipping }
 import ./finds { Search }
 
 // A search remembers this many words' counts, and reads any others from the disk each time. The
@@ -53,4 +54,32 @@ fn State.recall_count(self, word: Text, edit remembered: Map<Text, Int>) -> Int 
   count = @count_with(word)
   if remembered.size < max_remembered_words { remembered[word] = count }
   count
+}
+
+// ## Finds
+
+pub fn State.find_count(self, reader: Reader) -> Int { @finds.count_under(reader) }
+
+// Gives the results of a search the reader's next numbers, and returns those.
+pub fn State.add_finds(edit self, reader: Reader, found: [Find]) -> List<Number> {
+  var had = @articles_had(reader)
+  first = @find_count(reader) + 1
+  for i, find in found {
+    if not @articles.has(find.article) { panic("an article is never removed") }
+
+    // The search can't have seen an earlier look back whose save was still in doubt.
+    if not had.add(find.article) { fail Rejection.busy }
+    @finds.insert((reader, first + i), find)
+  }
+
+  List.filled_by(found.size, i => first + i)
+}
+
+pub fn State.find_with_text(self, reader: Reader, number: Number) -> (Find, Clipping) {
+  find = @find(reader, number)
+  (find, @article(find.article).text)
+}
+
+fn State.find(self, reader: Reader, number: Number) -> Find {
+  @finds.get((reader, number)) else fail Rejection.missing
 }

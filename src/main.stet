@@ -18,6 +18,7 @@ import ./reader
 import ./replies
 import ./state { database, State }
 import ./talk
+import ./turns { Searchers, Turns }
 
 // There's one way for a delivery to be counted as sent, and one way for it to be sent.
 claim never uses Mailbox.take_unsent except [State.take_unsent]
@@ -61,7 +62,7 @@ fn main() {
   }
 
   data: Path = options.data?.path() else "data"
-  with saved_state.Store = saved_state_disk.open_in(database, data) {
+  with saved_state.Store = saved_state_disk.open_in(database, data), Turns = Searchers() {
     database.upkeep().run(() => run_listener(options.listen, tokens))
   }
 }

@@ -1,6 +1,8 @@
 // Parses the lines that clients send. README.md describes the protocol.
 import ./article { Clipping, Reference }
 import ./commands { Change, Query }
+import ./finds { Count, Search }
+import ./label { Label }
 import ./pace { Wanted }
 import ./profile { Verdict }
 import ./rejection { Rejection }
@@ -15,6 +17,7 @@ pub type ReaderRequest =
   | sample(Clipping)
   | subscribe(Wanted)
   | follow
+  | look_back(Search)
   | change(Change)
   | query(Query)
 
@@ -45,7 +48,9 @@ pub fn parse_reader_request(line: [u8]) -> ReaderRequest {
     ("UNSUBSCRIBE", "") => :change(:unsubscribe)
     ("STATUS", "") => :query(:status)
     ("FOLLOW", "") => :follow
-    ("READ", number) => :query(:reread(parse_number(number)))
+    ("LOOKBACK", arguments) => :look_back(parse_search(arguments))
+    ("FINDS", "") => :query(:finds)
+    ("READ", label) => :query(:reread(parse_label(label)))
     ("MARK", arguments) => {
       (number, verdict) = first_word(arguments)
       :change(:mark(parse_number(number), valid(Verdict.from_name(verdict))))
@@ -54,6 +59,20 @@ pub fn parse_reader_request(line: [u8]) -> ReaderRequest {
     ("MARKS", "") => :query(:marks)
     ("PROFILE", "") => :query(:profile)
     else => fail Rejection.unknown
+  }
+}
+
+fn parse_search(arguments: Str) -> Search {
+  (number, rest) = arguments.cut(' ')
+  count = valid(Count.of(parse_number(number)))
+  prefix = rest else return Search { count }
+  Search { count, prefix: valid(Reference.of(prefix)) }
+}
+
+fn parse_label(word: Str) -> Label {
+  match word.strip_prefix("f") {
+    some(number) => :find(parse_number(number))
+    none => :delivery(parse_number(word))
   }
 }
 

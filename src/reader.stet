@@ -5,6 +5,7 @@ import server/saved_state
 import server/store
 import ./article { Clipping }
 import ./commands
+import ./finds { Search }
 import ./following
 import ./mailbox { Follower }
 import ./pace { Wanted }
@@ -14,6 +15,7 @@ import ./rejection { Rejection }
 import ./replies
 import ./state { database, Reader, State }
 import ./terms
+import ./turns { Turns }
 
 const max_samples = 20
 
@@ -64,6 +66,7 @@ fn Session.respond(edit self, line: [u8]) -> Text {
     :sample(text) => @add_sample(text)
     :subscribe(wanted) => @subscribe(wanted)
     :follow => @follow()
+    :look_back(search) => look_back(@reader, search)
     :change(change) => save(state => commands.apply(edit state, @reader, change))
     :query(query) =>
       store.read_state(database.state(), state => commands.answer(state, @reader, query))
@@ -101,6 +104,15 @@ fn Session.follow(edit self) -> Text {
   (follower, sent) = database.change(rules.no_caller(), (state, _) => state.follow(@reader))
   @follower = follower
   "OK {sent}"
+}
+
+// Others go on publishing while it searches a snapshot. None of the snapshot's articles can be
+// delivered meanwhile, since that only happens as an article is published.
+fn look_back(reader: Reader, search: Search) -> Text {
+  _turn = Turns.begin(reader) else fail Rejection.busy
+  found = store.read_state(database.state(), state => state.search(reader, search))
+  numbers = database.change(rules.no_caller(), (state, _) => state.add_finds(reader, found))
+  replies.new_finds(numbers)
 }
 
 // Returns the reply once the change is on disk.

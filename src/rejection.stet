@@ -7,4 +7,5 @@ pub type Rejection =
   | full          // There are too many samples, or the profile would be over its quota.
   | subscribed    // The reader already has a subscription.
   | unsubscribed  // The reader has no subscription.
-  | missing       // The reader hasn't been sent a delivery with that number.
+  | missing       // The reader has no such find, or hasn't been sent such a delivery.
+  | busy          // Another look back of the reader's hasn't finished.

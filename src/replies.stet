@@ -1,6 +1,8 @@
 // The wording of the lines that the server sends.
 import error
-import ./mailbox { Letter, Mailbox }
+import ./finds { Find }
+import ./label { Label }
+import ./mailbox { Letter, Mailbox, Number }
 import ./pace { Pace }
 import ./profile { Profile, Score }
 import ./rejection { Rejection }
@@ -39,6 +41,16 @@ pub fn describe(letter: Letter) -> Text {
   Letter { number, delivery, text } = letter
   scores = "{decimal(delivery.score)} {decimal(delivery.threshold)}"
   "{number} {delivery.article} {scores} {delivery.words.join(",")} {text}"
+}
+
+pub fn new_finds(numbers: [Number]) -> Text {
+  "OK{numbers.map(number => " {Label.find(number)}").join("")}"
+}
+
+// It has a delivery's fields, with a dash for the threshold.
+pub fn find(number: Number, found: Find, text: Str) -> Text {
+  Find { article, score, words } = found
+  "OK {Label.find(number)} {article} {decimal(score)} - {words.join(",")} {text}"
 }
 
 fn decimal(score: Score) -> Text {

@@ -53,6 +53,10 @@ pub State is saved_state.Stored {
       tx.keeps_rule("a delivery is never changed or removed", deliveries_are_fixed)
     proved require kept_deliveries_are_fixed
 
+    finds_are_fixed = after.finds.all_old_rows(before.finds, _ => false)
+    kept_finds_are_fixed = tx.keeps_rule("a find is never changed or removed", finds_are_fixed)
+    proved require kept_finds_are_fixed
+
     thresholds_are_met = after.deliveries.all_changes(before.deliveries, ((reader, _), _, row) => {
       row is some(delivery)
         and before.paces.get(reader) is some(pace)
@@ -505,7 +509,7 @@ pub fn State.sent_letter(self, reader: Reader, number: Number) -> Letter {
 
 fn State.sent_terms(self, reader: Reader, number: Number) -> Terms {
   @check_sent(reader, number)
-  @article_of(@delivery(reader, number)).terms
+  @article(@delivery(reader, number).article).terms
 }
 
 // A delivery that's still waiting can't be seen, or it would arrive again when it's sent.
@@ -515,13 +519,13 @@ fn State.check_sent(self, reader: Reader, number: Number) {
 
 fn State.letter(self, reader: Reader, number: Number) -> Letter {
   delivery = @delivery(reader, number)
-  Letter { number, delivery, text: @article_of(delivery).text }
+  Letter { number, delivery, text: @article(delivery.article).text }
 }
 
 fn State.delivery(self, reader: Reader, number: Number) -> Delivery {
   @deliveries.get((reader, number)) else panic("deliveries are numbered with no gaps")
 }
 
-fn State.article_of(self, delivery: Delivery) -> Article {
-  @articles.get(delivery.article) else panic("an article is never removed")
+fn State.article(self, reference: Reference) -> Article {
+  @articles.get(reference) else panic("an article is never removed")
 }

@@ -1,4 +1,3 @@
-import ./article { Clipping }
 import ./profile { Score }
 
 fn State.subscribe_to(edit self, reader: Reader, sample: Str) {
@@ -176,12 +175,25 @@ test "a search finds a score of exactly 0.02, and nothing lower" {
     == [Find { article: "at", score: 20_000, words: ["fire"] }]
 }
 
+test "a search's results can be saved after a later delivery, but not after they've been found" {
+  var state = State {}
+  state.print("a", "Fire")
+  state.subscribe_to("ann", "Fire")
+  found = state.search("ann", Search { count: 1 })
+  state.print("b", "Fire")
+  expect state.add_finds("ann", found) == [1]
+  expect state.add_finds("ann", found) fails Rejection.busy
+}
+
 // ## Breaking each rule on purpose, which the commands never do
 
-// Returns whether the rules allow this edit, once Ann has been matched with the article "old".
+// Returns whether the rules allow this edit, once Ann has found "older" and been matched with
+// "old".
 fn is_allowed(make_edit: fn(edit State)) -> Bool {
   var before = State {}
+  before.print("older", "Fire")
   before.subscribe_to("ann", "Fire")
+  _ = before.add_finds("ann", before.search("ann", Search { count: 1 }))
   before.print("old", "Fire")
 
   var after = copy before, tx = saved_state.fake_tx("", Moment.epoch())
@@ -218,4 +230,11 @@ test "a mailbox's counts can't go back" {
 test "articles and deliveries are permanent" {
   expect not is_allowed(state => state.articles.remove("old"))
   expect not is_allowed(state => state.deliveries.remove(("ann", 1)))
+}
+
+test "finds are permanent" {
+  expect not is_allowed(state => state.finds.remove(("ann", 1)))
+  expect not is_allowed(state => {
+    _ = state.finds.update(("ann", 1), find => { find.score = 0 })
+  })
 }
