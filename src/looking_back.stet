@@ -4,25 +4,32 @@ part of state
 import ./article { Clipping }
 import ./finds { Search }
 
-// A search remembers this many words' counts, and reads any others from the disk each time. The
-// common words are among the first that it meets.
-const max_remembered_words = 200_000
+// Reading all of the words' counts in one pass is quicker than looking each one up, if a search
+// covers more than one article in this many.
+const broad_search_ratio = 20
+
+// A search holds no more counts than this in memory, and looks each one up if there are more. It's
+// the most words that 20,000 articles of 200 words can repeat.
+const max_repeated_words = 2_000_000
+
+// The count of every word that's in more than one article. That leaves out most of a scanner's
+// noise.
+type RepeatedWords = Map<Text, Int>
 
 // Returns them from the best down. It reads every article under the prefix, so call it on a
 // snapshot, and not in a change, which would hold up every other.
 pub fn State.search(self, reader: Reader, search: Search) -> List<Find> {
   profile = @profile(reader)
   had = @articles_had(reader)
-  var best = List<Find>(), remembered = Map<Text, Int>()
   articles = @articles.size()
+  is_broad = @articles.count_prefix(search.prefix) > articles / broad_search_ratio
+  repeated = if is_broad { @repeated_words(max_repeated_words) } else { none }
+
+  var best = List<Find>()
   for row in @articles.all().with_prefix(search.prefix) {
     article = row.key()
     if had.has(article) { continue }
-    weighted = row.read(saved => {
-      counts = @recall_counts(saved.terms.keys(), edit remembered)
-      terms.weighted_by_rarity(saved.terms, counts, articles)
-    })
-
+    weighted = row.read(saved => @weigh_saved(saved.terms, repeated, articles))
     score = profile.score(weighted)
     place = best.find_where(find => not find.outranks(article, score)) else best.size
     if score >= finds.min_score and place < search.count {
@@ -43,17 +50,25 @@ fn State.articles_had(self, reader: Reader) -> Set<Reference> {
   had
 }
 
-fn State.recall_counts(self, words: [Text], edit remembered: Map<Text, Int>) -> List<Int> {
-  var counts = List<Int>()
-  for word in words { counts.push(@recall_count(word, edit remembered)) }
-  counts
+// Returns none if there are over `limit` of them.
+fn State.repeated_words(self, limit: Int) -> RepeatedWords? {
+  var repeated = RepeatedWords()
+  for row in @articles_with_word.all() {
+    if row.value() > 1 { repeated[row.key()] = row.value() }
+    if repeated.size > limit { return none }
+  }
+
+  repeated
 }
 
-fn State.recall_count(self, word: Text, edit remembered: Map<Text, Int>) -> Int {
-  if remembered.get(word) is some(known) { return known }
-  count = @count_with(word)
-  if remembered.size < max_remembered_words { remembered[word] = count }
-  count
+// A saved article has already been counted, so each of its words is in one article at least.
+fn State.weigh_saved(self, saved: Terms, repeated: RepeatedWords?, articles: Int) -> Terms {
+  counts = saved.keys().map(word => match repeated {
+    some(known) => known.get(word) else 1
+    none => max(@count_with(word), 1)
+  })
+
+  terms.weighted_by_rarity(saved, counts, articles)
 }
 
 // ## Finds

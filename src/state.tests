@@ -165,6 +165,24 @@ test "a search gives the latest article the very score and words that a delivery
     == [Find { article, score, words }]
 }
 
+test "a narrow search gives the same scores as a broad one, which reads the counts in one pass" {
+  var state = State {}
+  for i in 10..50 {
+    state.print("{i}", "Fire{" smoke".repeat(i % 3)} street{i / 2} noise{i}")
+  }
+
+  state.subscribe_to("ann", "Smoke street7 noise20")
+
+  broad = state.search("ann", Search { count: 100 })
+  expect broad.size == 28  // Number 15 has the street but no smoke.
+  for find in broad {
+    expect state.search("ann", Search { count: 100, prefix: find.article }) == [find]
+  }
+
+  expect state.repeated_words(22)?.size == 22
+  expect state.repeated_words(21) is none
+}
+
 test "a search finds a score of exactly 0.02, and nothing lower" {
   var state = State {}
   state.print("at", "Fire")
