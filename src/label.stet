@@ -1,7 +1,10 @@
 // What a reader calls an article that they've had: "4" for a delivery, and "f4" for a find.
+import server/store
 import ./mailbox { Number }
 
 pub type Label = delivery(Number) | find(Number)
+
+pub Label is store.Row
 
 pub Label is Shown {
   fn text(self) -> Text {
@@ -9,5 +12,13 @@ pub Label is Shown {
       :delivery(number) => "{number}"
       :find(number) => "f{number}"
     }
+  }
+}
+
+// Deliveries come first and then finds, each by number.
+pub fn Label.sort_key(self) -> (Int, Number) {
+  match self {
+    :delivery(number) => (0, number)
+    :find(number) => (1, number)
   }
 }

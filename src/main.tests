@@ -547,6 +547,60 @@ test "a historian looks back through the archive" {
     expect send("ann", "LOOKBACK 10\nLOOKBACK 10") == "OK f4\nOK"
     expect_find("ann", "f4", "1850/2", 0.197)
     expect send("ann", "STATUS") == "OK wanted=10 threshold=0.100000 matched=0 sent=0"
+
+    // A mark teaches the period's words
+    unmarked = send("ann", "PROFILE")
+    expect send("ann", "MARK f3 useful\nLOOKBACK 10") == "OK\nOK f5"
+    expect_find("ann", "f5", "1849/3", 0.113)
+    expect_find("ann", "f3", "1849/2", 0.330)
+    expect send("ann", "UNMARK f3\nPROFILE") == "OK\n{unmarked}"
+
+    // A waiting delivery isn't found
+    expect send("press", "PUBLISH 1851/1 Cholera returns to the docks") == "OK new"
+    expect send("ann", "STATUS") == "OK wanted=10 threshold=0.104950 matched=1 sent=0"
+    expect send("ann", "LOOKBACK 10") == "OK"
+    expect send("ann", "FOLLOW").lines() is ["OK 0", line] and line.starts_with("MATCH 1 1851/1 ")
+    expect send("ann", "MARK f1 useless\nMARK 1 useful\nMARKS") == "OK\nOK\nOK 1=useful f1=useless"
+
+    // Another reader has finds of their own
+    subscribe("bo", "Cholera near the docks")
+    expect send("bo", "READ f1\nLOOKBACK 2") == "ERR missing\nOK f1 f2"
+    expect_find("bo", "f1", "1848/1", 0.482)
+    expect_find("bo", "f2", "1851/1", 0.329)
+
+    // A restart
+    if each(true, false) { kill() } else { power_loss() }
+    start([])
+    sign_in_reader("later", "ann")
+    expect send("later", "FINDS\nREAD f2\nMARKS") == "OK 5\n{second}\nOK 1=useful f1=useless"
+
+    // A new subscription
+    expect send("later", "UNSUBSCRIBE\nFINDS\nREAD f2") == "OK\nOK 5\n{second}"
+    expect send("later", "MARK f2 useful") == "ERR unsubscribed"
+    expect send("later", "SAMPLE Cholera and wheat\nSUBSCRIBE 10\nLOOKBACK 10") == "OK 1\nOK\nOK f6"
+    expect_find("later", "f6", "1849/1", 0.258)
+    expect send("later", "MARK f2 useful\nMARKS") == "OK\nOK f2=useful"
+
+    // Refusals
+    for request in ["READ f7", "MARK f7 useful", "UNMARK f7"] {
+      expect send("later", request) == "ERR missing"
+    }
+
+    expect send("later", "LOOKBACK 100 1900/\nFINDS") == "OK\nOK 6"
+  })
+}
+
+test "MARKS lists deliveries and then finds, each by number" {
+  with_server(() => {
+    publish_fires(10)
+    subscribe("ann", "Fire")
+    for i in 1..=3 { expect send("press", "PUBLISH later-{i} Fire") == "OK new" }
+    expect numbers_in(send("ann", "FOLLOW")) == [1, 2, 3]
+    expect send("ann", "LOOKBACK 100") == "OK f1 f2 f3 f4 f5 f6 f7 f8 f9 f10"
+    for label in ["f10", "3", "f2", "2"] { expect send("ann", "MARK {label} useful") == "OK" }
+
+    expect send("ann", "MARKS") == "OK 2=useful 3=useful f2=useful f10=useful"
+    expect send("ann", "UNMARK f2\nMARKS") == "OK\nOK 2=useful 3=useful f10=useful"
   })
 }
 

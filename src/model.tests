@@ -140,12 +140,14 @@ fn Both.take_step(edit self, step: Step) {
     }
     :mark(person, number, verdict) => {
       edit reader = @readers[Int(person)]
-      expect succeeds_at(() => @state.mark(person.name, number, verdict)) == reader.can_mark(number)
+      expect succeeds_at(() => @state.mark(person.name, :delivery(number), verdict))
+        == reader.can_mark(number)
       if reader.can_mark(number) { reader.marks[number] = verdict }
     }
     :unmark(person, number) => {
       edit reader = @readers[Int(person)]
-      expect succeeds_at(() => @state.unmark(person.name, number)) == reader.can_mark(number)
+      expect succeeds_at(() => @state.unmark(person.name, :delivery(number)))
+        == reader.can_mark(number)
       _ = reader.marks.swap_remove(number)
     }
   }

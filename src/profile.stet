@@ -4,6 +4,7 @@
 // side of a comparison, so a profile doesn't depend on what had been published when it was made,
 // or on the order of its marks.
 import server/store
+import ./label { Label }
 import ./mailbox { Number }
 import ./terms { Terms }
 
@@ -37,12 +38,25 @@ fn Tally.add(edit self, clipping: Terms, times: Int) {
 }
 
 pub type Profile {
-  liked: Tally,                // the samples, and the deliveries that are marked useful
-  disliked: Tally = Tally {},  // the deliveries that are marked useless
-  pub readonly marks: Map<Number, Verdict> = Map(),
+  liked: Tally,                // the samples, and the articles that are marked useful
+  disliked: Tally = Tally {},  // the articles that are marked useless
+  pub readonly marks: Map<Label, Verdict> = Map(),
 }
 
-pub Profile is store.Row
+pub Profile is store.Row {
+  version = 2
+
+  fn upgrade(take old: ProfileV1) -> Profile {
+    var marks = Map<Label, Verdict>()
+    for number, verdict in old.marks { marks[:delivery(number)] = verdict }
+    Profile { liked: old.liked, disliked: old.disliked, marks }
+  }
+}
+
+// A profile as it was saved when only deliveries could be marked.
+data ProfileV1 { liked: Tally, disliked: Tally = Tally {}, marks: Map<Number, Verdict> = Map() }
+
+pub ProfileV1 is store.Row
 
 pub fn Profile.new(samples: [Terms]) -> Profile {
   require not samples.is_empty()
@@ -62,45 +76,45 @@ pub fn Profile.new(samples: [Terms]) -> Profile {
 }
 
 // ## Marks
-// Each of these is given the terms of the delivery with that number.
+// Each of these is given the terms of the article with that label.
 
-// Replaces any earlier mark on the delivery.
-pub fn Profile.mark(edit self, number: Number, delivered: Terms, verdict: Verdict) {
-  claim @marks.get(number) == verdict
-  claim every other: Number {
-    other == number or @marks.get(other) == (old @marks).get(other)
+// Replaces any earlier mark on the article.
+pub fn Profile.mark(edit self, label: Label, article: Terms, verdict: Verdict) {
+  claim @marks.get(label) == verdict
+  claim every other: Label {
+    other == label or @marks.get(other) == (old @marks).get(other)
   }
 
   claim every samples: List<Terms>, archive: Archive {
-    if archive.get(number) == delivered and (old self).is_learned_from(samples, archive) {
+    if archive.get(label) == article and (old self).is_learned_from(samples, archive) {
       @is_learned_from(samples, archive)
     }
   }
 
-  @unmark(number, delivered)
-  @marks[number] = verdict
+  @unmark(label, article)
+  @marks[label] = verdict
   match verdict {
-    :useful => @liked.add(delivered, 1)
-    :useless => @disliked.add(delivered, 1)
+    :useful => @liked.add(article, 1)
+    :useless => @disliked.add(article, 1)
   }
 }
 
-// Does nothing if the delivery has no mark.
-pub fn Profile.unmark(edit self, number: Number, delivered: Terms) {
-  claim not @marks.has(number)
-  claim every other: Number {
-    other == number or @marks.get(other) == (old @marks).get(other)
+// Does nothing if the article has no mark.
+pub fn Profile.unmark(edit self, label: Label, article: Terms) {
+  claim not @marks.has(label)
+  claim every other: Label {
+    other == label or @marks.get(other) == (old @marks).get(other)
   }
 
   claim every samples: List<Terms>, archive: Archive {
-    if archive.get(number) == delivered and (old self).is_learned_from(samples, archive) {
+    if archive.get(label) == article and (old self).is_learned_from(samples, archive) {
       @is_learned_from(samples, archive)
     }
   }
 
-  match @marks.swap_remove(number) {
-    some(:useful) => @liked.add(delivered, -1)
-    some(:useless) => @disliked.add(delivered, -1)
+  match @marks.swap_remove(label) {
+    some(:useful) => @liked.add(article, -1)
+    some(:useless) => @disliked.add(article, -1)
     none => {}
   }
 }
@@ -111,8 +125,8 @@ pub fn Profile.is_within_quota(self) -> Bool {
 
 // ## What samples and marks give
 
-// The terms of each of a reader's deliveries.
-pub type Archive = Map<Number, Terms>
+// The terms of each of a reader's deliveries and finds.
+pub type Archive = Map<Label, Terms>
 
 spec fn weight_in(clipping: Terms, word: Str) -> Int { clipping.get(word) else 0 }
 

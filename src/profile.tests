@@ -22,10 +22,10 @@ test "no score is over the perfect one" (sample: Text, article: Text) {
 
 test "a useful mark brings in new words, and a useless one counts against its words" {
   var profile = profile_of(["cholera", "cholera"])
-  profile.mark(1, terms.of("miasma"), :useful)
+  profile.mark(:delivery(1), terms.of("miasma"), :useful)
   expect profile.score(terms.of("miasma")) == 333_333
 
-  profile.mark(2, terms.of("tonic"), :useless)
+  profile.mark(:delivery(2), terms.of("tonic"), :useless)
   expect profile.score(terms.of("tonic")) == -333_333
   expect profile.score(terms.of("cholera")) == 666_666
   expect profile.strongest_words(terms.of("cholera tonic"), 5) == ["cholera"]
@@ -33,20 +33,25 @@ test "a useful mark brings in new words, and a useless one counts against its wo
 
 test "useless marks take away at most half of a lone sample's score" {
   var profile = profile_of(["cholera"])
-  for number in 1..=100 { profile.mark(number, terms.of("cholera"), :useless) }
+  for number in 1..=100 {
+    profile.mark(:delivery(number), terms.of("cholera"), :useless)
+  }
 
   expect profile.score(terms.of("cholera")) == 500_000
 }
 
 test "useless marks can outweigh one sample among several" {
   var profile = profile_of(["cholera", "fire", "flood"])
-  for number in 1..=2 { profile.mark(number, terms.of("cholera"), :useless) }
+  for number in 1..=2 {
+    profile.mark(:delivery(number), terms.of("cholera"), :useless)
+  }
 
   expect profile.score(terms.of("cholera")) == -166_667
   expect profile.score(terms.of("fire")) == 333_333
 }
 
 const delivered = ["fire at the mill", "the mill, the mill", "flood", "fire at the mill"]
+const labels: List<Label> = [:delivery(1), :find(1), :delivery(2), :find(2)]
 
 type Index = Int where 0 <= it < 4
 type Step = mark(Index, Verdict) | unmark(Index)
@@ -56,18 +61,20 @@ test "after any marks and unmarks, a profile is what the remaining marks give" (
   for step in steps {
     match step {
       :mark(index, verdict) => {
-        profile.mark(index, terms.of(delivered[index]), verdict)
+        profile.mark(labels[index], terms.of(delivered[index]), verdict)
         remaining[index] = verdict
       }
       :unmark(index) => {
-        profile.unmark(index, terms.of(delivered[index]))
+        profile.unmark(labels[index], terms.of(delivered[index]))
         remaining[index] = none
       }
     }
 
     var fresh = profile_of(["the fire"])
     for index, mark in remaining {
-      if mark is some(verdict) { fresh.mark(index, terms.of(delivered[index]), verdict) }
+      if mark is some(verdict) {
+        fresh.mark(labels[index], terms.of(delivered[index]), verdict)
+      }
     }
 
     expect profile == fresh

@@ -52,10 +52,10 @@ pub fn parse_reader_request(line: [u8]) -> ReaderRequest {
     ("FINDS", "") => :query(:finds)
     ("READ", label) => :query(:reread(parse_label(label)))
     ("MARK", arguments) => {
-      (number, verdict) = first_word(arguments)
-      :change(:mark(parse_number(number), valid(Verdict.from_name(verdict))))
+      (label, verdict) = first_word(arguments)
+      :change(:mark(parse_label(label), valid(Verdict.from_name(verdict))))
     }
-    ("UNMARK", number) => :change(:unmark(parse_number(number)))
+    ("UNMARK", label) => :change(:unmark(parse_label(label)))
     ("MARKS", "") => :query(:marks)
     ("PROFILE", "") => :query(:profile)
     else => fail Rejection.unknown

@@ -26,7 +26,7 @@ pub fn status(pace: Pace, mailbox: Mailbox) -> Text {
 }
 
 pub fn marks(profile: Profile) -> Text {
-  in_order = profile.marks.entry_list().sorted_by(mark => mark.key)
+  in_order = profile.marks.entry_list().sorted_by(mark => mark.key.sort_key())
   "OK{in_order.map(mark => " {mark.key}={mark.value.name}").join("")}"
 }
 

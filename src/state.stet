@@ -5,6 +5,7 @@ import server/saved_state
 import server/store
 import ./article { Article, Reference }
 import ./finds { Find }
+import ./label { Label }
 import ./mailbox { Delivery, Follower, Letter, Mailbox, Number }
 import ./pace { Pace, Wanted }
 import ./profile { Archive, Profile, Verdict }
@@ -233,65 +234,82 @@ spec fn State.has_learned(self, reader: Reader, samples: [Terms]) -> Bool {
   }
 }
 
-// Whether the archive has the words of each of the reader's deliveries, under its number.
+// The reference of the reader's delivery, whether sent or waiting, or of their find.
+spec fn State.reference_of(self, reader: Reader, label: Label) -> Reference? {
+  match label {
+    :delivery(number) => @deliveries.row((reader, number))?.article
+    :find(number) => @finds.row((reader, number))?.article
+  }
+}
+
+// Whether the archive has the words of each of the reader's deliveries and finds, under its label.
 spec fn State.is_archived(self, reader: Reader, archive: Archive) -> Bool {
-  every number: Number {
-    if @deliveries.row((reader, number)) is some(delivery)
-        and @articles.row(delivery.article) is some(article) {
-      archive.get(number) == article.terms
+  every label: Label {
+    if @reference_of(reader, label) is some(reference)
+        and @articles.row(reference) is some(article) {
+      archive.get(label) == article.terms
     }
   }
 }
 
-spec fn State.mark_on(self, reader: Reader, number: Number) -> Verdict? {
-  (try @profiles.row(reader)).marks.get(number)
+spec fn State.mark_on(self, reader: Reader, label: Label) -> Verdict? {
+  (try @profiles.row(reader)).marks.get(label)
 }
 
-spec fn State.can_mark(self, reader: Reader, number: Number) -> Bool {
-  @is_subscribed(reader) and @mailboxes.row(reader) is some(mailbox) and 1 <= number <= mailbox.sent
+spec fn State.can_mark(self, reader: Reader, label: Label) -> Bool {
+  @is_subscribed(reader) and match label {
+    :delivery(number) => @mailboxes.row(reader) is some(mailbox) and 1 <= number <= mailbox.sent
+    :find(number) => @finds.row((reader, number)) is not none
+  }
 }
 
-// Whether this is now the mark on one delivery, and the reader's profile has followed suit.
-spec fn State.has_set_mark(
-  self,
-  was: State,
-  reader: Reader,
-  number: Number,
-  mark: Verdict?,
-) -> Bool {
-  @mark_on(reader, number) == mark
-    and every other: Number {
-      other == number or @mark_on(reader, other) == was.mark_on(reader, other)
+// Whether this is now the mark on one delivery or find, and the reader's profile has followed suit.
+spec fn State.has_set_mark(self, was: State, reader: Reader, label: Label, mark: Verdict?) -> Bool {
+  @mark_on(reader, label) == mark
+    and every other: Label {
+      other == label or @mark_on(reader, other) == was.mark_on(reader, other)
     }
     and every samples: List<Terms> {
       if was.has_learned(reader, samples) { @has_learned(reader, samples) }
     }
 }
 
-pub fn State.mark(edit self, reader: Reader, number: Number, verdict: Verdict) {
+pub fn State.mark(edit self, reader: Reader, label: Label, verdict: Verdict) {
   claim @changed_only_subscription(old self, reader)
   claim identical(@paces, old @paces)
-  claim (succeeds or fails Rejection.full) == (old self).can_mark(reader, number)
-  claim if succeeds { @has_set_mark(old self, reader, number, verdict) }
+  claim (succeeds or fails Rejection.full) == (old self).can_mark(reader, label)
+  claim if succeeds { @has_set_mark(old self, reader, label, verdict) }
   claim if succeeds {
     @profiles.row(reader) is some(marked) and marked.is_within_quota()
   }
 
   var profile = @profile(reader)
-  profile.mark(number, @sent_terms(reader, number), verdict)
+  profile.mark(label, @terms_to_mark(reader, label), verdict)
   if not profile.is_within_quota() { fail Rejection.full }
   @profiles.put(reader, profile)
 }
 
-pub fn State.unmark(edit self, reader: Reader, number: Number) {
+pub fn State.unmark(edit self, reader: Reader, label: Label) {
   claim @changed_only_subscription(old self, reader)
   claim identical(@paces, old @paces)
-  claim succeeds == (old self).can_mark(reader, number)
-  claim if succeeds { @has_set_mark(old self, reader, number, none) }
+  claim succeeds == (old self).can_mark(reader, label)
+  claim if succeeds { @has_set_mark(old self, reader, label, none) }
 
   var profile = @profile(reader)
-  profile.unmark(number, @sent_terms(reader, number))
+  profile.unmark(label, @terms_to_mark(reader, label))
   @profiles.put(reader, profile)
+}
+
+fn State.terms_to_mark(self, reader: Reader, label: Label) -> Terms {
+  reference = match label {
+    :delivery(number) => {
+      @check_sent(reader, number)
+      @delivery(reader, number).article
+    }
+    :find(number) => @find(reader, number).article
+  }
+
+  @article(reference).terms
 }
 
 // ## Publishing
@@ -505,11 +523,6 @@ pub fn State.sent_letter(self, reader: Reader, number: Number) -> Letter {
 
   @check_sent(reader, number)
   @letter(reader, number)
-}
-
-fn State.sent_terms(self, reader: Reader, number: Number) -> Terms {
-  @check_sent(reader, number)
-  @article(@delivery(reader, number).article).terms
 }
 
 // A delivery that's still waiting can't be seen, or it would arrive again when it's sent.

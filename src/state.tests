@@ -106,10 +106,23 @@ test "a profile can't grow past its quota, and a mark can still be taken back" {
   _ = mailbox.take_unsent(2)
   state.mailboxes.put("ann", mailbox)
 
-  state.mark("ann", 1, :useful)
-  expect state.mark("ann", 2, :useful) fails Rejection.full
-  state.unmark("ann", 1)
-  state.mark("ann", 2, :useful)
+  state.mark("ann", :delivery(1), :useful)
+  expect state.mark("ann", :delivery(2), :useful) fails Rejection.full
+  state.unmark("ann", :delivery(1))
+  state.mark("ann", :delivery(2), :useful)
+}
+
+test "a mark on a find counts toward the quota" {
+  var state = State {}
+  state.print("a", "Fire at dawn")
+  state.print("b", "Fire")
+  state.subscribe("ann", profile_with_words(249_996), 10)
+  _ = state.add_finds("ann", ["a", "b"].map(article => Find { article, score: 0, words: [] }))
+
+  state.mark("ann", :find(1), :useful)
+  expect state.mark("ann", :find(2), :useful) fails Rejection.full
+  state.unmark("ann", :find(1))
+  state.mark("ann", :find(2), :useful)
 }
 
 // ## Looking back

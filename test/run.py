@@ -6,6 +6,7 @@ The test runner sets PROGRAM and PORT, and starts this in an empty folder.
 import contextlib
 import itertools
 import os
+import shutil
 import socket
 import string
 import subprocess
@@ -166,5 +167,26 @@ def check_long_backlog():
                 ann.expect("PROFILE", unmarked)
 
 
+def check_data_from_before_finds():
+    # The last build without finds wrote this. "Miasma at Leith" was published before Ann subscribed
+    # to "Cholera". She was then sent "Cholera and miasma" and "Cholera tonic", and marked both.
+    shutil.unpack_archive(os.path.join(os.path.dirname(__file__), "before_finds.tar.gz"), "old")
+    with running_server("old"):
+        ann = Client("READER", "ann")
+        ann.expect("MARKS", "OK 1=useful 2=useless")
+        ann.expect("PROFILE", "OK cholera=0.204 miasma=0.136 and=0.028")
+        ann.expect("LOOKBACK 10", "OK f1")
+        assert ann.ask("READ f1").endswith(" - miasma Miasma at Leith")
+        ann.expect("MARK f1 useless", "OK")
+
+    with running_server("old"):
+        ann = Client("READER", "ann")
+        ann.expect("MARKS", "OK 1=useful 2=useless f1=useless")
+        for label in ["1", "2", "f1"]:
+            ann.expect(f"UNMARK {label}", "OK")
+        ann.expect("PROFILE", "OK cholera=0.470")
+
+
 check_largest_inputs()
 check_long_backlog()
+check_data_from_before_finds()
