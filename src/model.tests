@@ -1,6 +1,8 @@
 // Compares the broker with a slow model of README.md's formulas. The model keeps only texts and
 // marks, works each score out afresh in floats, and calls none of the broker's code.
 import ./article { Article }
+import ./finds { Search }
+import ./label { Label }
 import ./profile { Profile, Verdict }
 import ./rejection { Rejection }
 import ./state { State }
@@ -21,21 +23,30 @@ const rounding = 0.001
 type Person = ann | bo
 type TextIndex = Int where 0 <= it < 6
 type Few = Int where 1 <= it <= 4
+type Kind = delivery | find
+
+table Kind.label(self, number: Int) -> Label {
+  :delivery | _ => :delivery(number)
+  :find     | _ => :find(number)
+}
 
 type Step =
   | publish(TextIndex)
   | subscribe(Person, TextIndex, TextIndex)
   | unsubscribe(Person)
   | want(Person, Few)
-  | mark(Person, Few, Verdict)
-  | unmark(Person, Few)
+  | mark(Person, Kind, Few, Verdict)
+  | unmark(Person, Kind, Few)
+  | look_back(Person, Few, Few?)
 
 data ModelReader {
   samples: List<Text> = [],  // It's empty if they aren't subscribed.
   wanted: Int = 0,
   threshold: F64 = 0.0,
   delivered: List<Text> = [],
-  marks: Map<Int, Verdict> = Map(),
+  found: List<Text> = [],
+  had: List<Text> = [],  // the references of both
+  marks: Map<Label, Verdict> = Map(),
 }
 
 fn cosine(clipping: Str, article: Str, published: [Text]) -> F64 {
@@ -59,12 +70,15 @@ fn strength(word: Str, text: Str) -> F64 {
   if count == 0 { 0.0 } else { 1.0 + F64(count).ln() }
 }
 
+fn ModelReader.text_of(self, label: Label) -> Text? {
+  match label {
+    :delivery(number) => @delivered.get(number - 1)
+    :find(number) => @found.get(number - 1)
+  }
+}
+
 fn ModelReader.marked(self, wanted: Verdict) -> List<Text> {
-  @marks.filter_map((number, verdict) => if verdict == wanted {
-    @delivered[number - 1]
-  } else {
-    none
-  })
+  @marks.filter_map((label, verdict) => if verdict == wanted { @text_of(label) } else { none })
 }
 
 fn ModelReader.score(self, article: Str, published: [Text]) -> F64 {
@@ -102,6 +116,7 @@ fn Both.publish(edit self, text: Str) {
     } else {
       [letter] = letters else panic("an article arrived twice")
       reader.delivered.push(text)
+      reader.had.push(reference)
       expect letter.number == reader.delivered.size
       expect letter.delivery.article == reference and letter.text == text
       expect (F64(letter.delivery.score) / 1e6 - score).abs() < rounding
@@ -114,6 +129,36 @@ fn Both.publish(edit self, text: Str) {
   }
 }
 
+fn Both.look_back(edit self, person: Person, search: Search) {
+  edit reader = @readers[Int(person)]
+  if reader.samples.is_empty() {
+    expect @state.search(person.name, search) fails Rejection.unsubscribed
+    return
+  }
+
+  var left = Map<Text, (Text, F64)>()
+  for i, text in @published {
+    reference = "article-{i + 1}"
+    if reference.starts_with(search.prefix) and not reader.had.has(reference) {
+      left[reference] = (text, reader.score(text, @published))
+    }
+  }
+
+  numbers = @state.add_finds(person.name, @state.search(person.name, search))
+  expect numbers.size <= search.count
+  for number in numbers {
+    (find, shown) = @state.find_with_text(person.name, number)
+    (text, score) = left.swap_remove(find.article) else panic("it was had, or has another prefix")
+    reader.found.push(text)
+    reader.had.push(find.article)
+    expect number == reader.found.size and shown == text
+    expect (F64(find.score) / 1e6 - score).abs() < rounding and find.score >= 20_000
+    expect left.all((_, other) => other.1 < score + rounding)
+  }
+
+  expect numbers.size == search.count or left.all((_, other) => other.1 < 0.02 + rounding)
+}
+
 fn Both.take_step(edit self, step: Step) {
   match step {
     :publish(index) => @publish(texts[index])
@@ -124,7 +169,7 @@ fn Both.take_step(edit self, step: Step) {
         == reader.samples.is_empty()
       if reader.samples.is_empty() {
         samples: List<Text> = [texts[first], texts[second]]
-        reader = ModelReader { samples, wanted: 10, threshold: 0.1, delivered: reader.delivered }
+        reader = ModelReader { ..reader, samples, wanted: 10, threshold: 0.1, marks: Map() }
       }
     }
     :unsubscribe(person) => {
@@ -138,23 +183,27 @@ fn Both.take_step(edit self, step: Step) {
       expect succeeds_at(() => @state.set_wanted(person.name, 250 * quarters))
         != reader.samples.is_empty()
     }
-    :mark(person, number, verdict) => {
+    :mark(person, kind, number, verdict) => {
       edit reader = @readers[Int(person)]
-      expect succeeds_at(() => @state.mark(person.name, :delivery(number), verdict))
-        == reader.can_mark(number)
-      if reader.can_mark(number) { reader.marks[number] = verdict }
+      label = kind.label(number)
+      expect succeeds_at(() => @state.mark(person.name, label, verdict)) == reader.can_mark(label)
+      if reader.can_mark(label) { reader.marks[label] = verdict }
     }
-    :unmark(person, number) => {
+    :unmark(person, kind, number) => {
       edit reader = @readers[Int(person)]
-      expect succeeds_at(() => @state.unmark(person.name, :delivery(number)))
-        == reader.can_mark(number)
-      _ = reader.marks.swap_remove(number)
+      label = kind.label(number)
+      expect succeeds_at(() => @state.unmark(person.name, label)) == reader.can_mark(label)
+      _ = reader.marks.swap_remove(label)
+    }
+    :look_back(person, count, digit) => {
+      prefix = if digit is some(first) { "article-{first}" } else { "" }
+      @look_back(person, Search { count, prefix })
     }
   }
 }
 
-fn ModelReader.can_mark(self, number: Int) -> Bool {
-  not @samples.is_empty() and number <= @delivered.size
+fn ModelReader.can_mark(self, label: Label) -> Bool {
+  not @samples.is_empty() and @text_of(label) is not none
 }
 
 fn succeeds_at(action: fn() fails Rejection) -> Bool {
@@ -163,11 +212,15 @@ fn succeeds_at(action: fn() fails Rejection) -> Bool {
 }
 
 test "the broker agrees with the model" (steps: List<Step>) {
-  // Both readers start with deliveries to mark, and every text is scored again at the end.
+  // Both readers start with finds and deliveries to mark, and every text is scored again at the
+  // end.
   var both = Both {}
+  for text in texts { both.publish(text) }
   both.take_step(:subscribe(:ann, 0, 1))
   both.take_step(:subscribe(:bo, 2, 3))
   for text in texts { both.publish(text) }
+  for person in Person.all { both.look_back(person, Search { count: 2 }) }
   for step in steps { both.take_step(step) }
+  for person in Person.all { both.look_back(person, Search { count: 100 }) }
   for text in texts { both.publish(text) }
 }
