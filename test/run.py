@@ -1,11 +1,15 @@
 #!/usr/bin/env python3
-"""Runs the built server with many followers, the largest inputs and a long backlog, and kills it.
+"""Runs the built server with many followers, the largest inputs, a backlog and a large archive.
 
 The test runner sets PROGRAM and PORT, and starts this in an empty folder.
 """
+import collections
+import concurrent.futures
 import contextlib
 import itertools
+import math
 import os
+import random
 import shutil
 import socket
 import string
@@ -16,6 +20,7 @@ PORT = int(os.environ["PORT"])
 CROWD = [f"reader{i}" for i in range(500)]
 MAX_TEXT_SIZE = 100_000
 BACKLOG = 2_500
+ARCHIVE = 20_000
 
 
 def token_of(name):
@@ -39,10 +44,12 @@ def running_server(data):
 
 
 @contextlib.contextmanager
-def timed(title):
+def timed(title, limit=math.inf):
     start = time.monotonic()
     yield
-    print(f"{time.monotonic() - start:6.2f} s  {title}", flush=True)
+    seconds = time.monotonic() - start
+    print(f"{seconds:6.2f} s  {title}", flush=True)
+    assert seconds < limit
 
 
 class Client:
@@ -77,6 +84,10 @@ def densest_texts(count):
     """Returns texts of the largest size, in which no word comes twice."""
     words = map("".join, itertools.product(string.ascii_lowercase, repeat=4))
     return [" ".join(itertools.islice(words, MAX_TEXT_SIZE // 5)) + "." for _ in range(count)]
+
+
+def find_names(first, last):
+    return " ".join(f"f{number}" for number in range(first, last + 1))
 
 
 def check_largest_inputs():
@@ -137,6 +148,17 @@ def check_largest_inputs():
         assert ann.receive() == "BYE shutdown"
         assert server.wait(10) == 0
 
+    with running_server("largest"):
+        press = Client("PUBLISHER", "press")
+        for i in range(10):
+            press.expect(f"PUBLISH {i:0200} {pages[i]}", "OK new")
+        bo = Client("READER", "bo")
+        bo.subscribe(pages)
+        with timed("look back with the largest profile, prefix and articles"):
+            bo.expect(f"LOOKBACK 100 {9:0200}", "OK f1")
+            bo.expect("LOOKBACK 100", f"OK {find_names(2, 11)}")
+            assert bo.ask("READ f1").endswith(pages[9])
+
 
 def check_long_backlog():
     # Each has a word of its own, so a mark on the wrong one shows in the profile. Each also names
@@ -167,6 +189,75 @@ def check_long_backlog():
                 ann.expect("PROFILE", unmarked)
 
 
+def back_issues(count):
+    """Returns texts of 200 words, of which some are common, most are rare and a tenth are noise."""
+    rng = random.Random(1849)
+    words = [f"word{rank}" for rank in range(50_000)]
+    odds = list(itertools.accumulate(1 / (rank + 1) for rank in range(len(words))))
+    return [
+        " ".join(rng.choices(words, cum_weights=odds, k=180) + [f"n{i}x{n}" for i in range(20)])
+        for n in range(count)
+    ]
+
+
+def model_scores(sample, archive):
+    """Scores every article by README.md's formula."""
+    with_word = collections.Counter(word for text in archive.values() for word in set(text.split()))
+
+    def weights(text, factor):
+        counts = collections.Counter(text.split())
+        strengths = {word: (1 + math.log(count)) * factor(word) for word, count in counts.items()}
+        length = math.hypot(*strengths.values())
+        return {word: strength / length for word, strength in strengths.items()}
+
+    def rarity(word):
+        return math.log((len(archive) + 1) / (with_word[word] + 0.5))
+
+    def score(text):
+        return sum(weight * liked.get(word, 0) for word, weight in weights(text, rarity).items())
+
+    liked = weights(sample, lambda _: 1)
+    return {reference: score(text) for reference, text in archive.items()}
+
+
+def publish_all(articles):
+    press = Client("PUBLISHER", "press")
+    for reference, text in articles:
+        press.expect(f"PUBLISH {reference} {text}", "OK new")
+
+
+def check_large_archive():
+    sample, *texts = back_issues(1 + ARCHIVE)
+    articles = [(f"{1800 + i % 50}/{i}", text) for i, text in enumerate(texts)]
+    pool = concurrent.futures.ThreadPoolExecutor(16)
+    with running_server("archive"), timed(f"publish {ARCHIVE} articles"):
+        list(pool.map(publish_all, [articles[i::16] for i in range(16)]))
+
+    with running_server("archive"):
+        press = Client("PUBLISHER", "press")
+        ann, bo = Client("READER", "ann"), Client("READER", "bo")
+        ann.subscribe([sample])
+        with timed("look back through them, just after a restart", limit=10):
+            ann.expect("LOOKBACK 100", f"OK {find_names(1, 100)}")
+
+        left = model_scores(sample, dict(articles))
+        for number in range(1, 101):
+            _, _, reference, score, _ = ann.ask(f"READ f{number}").split(" ", 4)
+            assert abs(float(score) - max(left.values())) < 0.002
+            assert abs(float(score) - left.pop(reference)) < 0.002
+
+        longest_wait = 0
+        with timed("look back while others publish and read", limit=10):
+            reply = pool.submit(ann.ask, "LOOKBACK 100")
+            for i in itertools.takewhile(lambda _: not reply.done(), itertools.count()):
+                start = time.monotonic()
+                press.expect(f"PUBLISH note{i} Notice of the parish", "OK new")
+                bo.expect("FINDS", "OK 0")
+                longest_wait = max(longest_wait, time.monotonic() - start)
+        print(f"{longest_wait:6.2f} s  their longest wait")
+        assert reply.result() == f"OK {find_names(101, 200)}" and longest_wait < 1
+
+
 def check_data_from_before_finds():
     # The last build without finds wrote this. "Miasma at Leith" was published before Ann subscribed
     # to "Cholera". She was then sent "Cholera and miasma" and "Cholera tonic", and marked both.
@@ -189,4 +280,5 @@ def check_data_from_before_finds():
 
 check_largest_inputs()
 check_long_backlog()
+check_large_archive()
 check_data_from_before_finds()
