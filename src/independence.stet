@@ -53,6 +53,7 @@ spec fn State.looks_same_as(self, other: State, reader: Reader) -> Bool {
     and identical(@profiles.row(reader), other.profiles.row(reader))
     and @paces.row(reader) == other.paces.row(reader)
     and @has_same_mail(other, reader)
+    and @has_same_finds(other, reader)
 }
 
 fn State.act(edit self, actor: Reader, action: Action) -> Outcome {

@@ -42,11 +42,50 @@ pub fn State.search(self, reader: Reader, search: Search) -> List<Find> {
   best
 }
 
-// Their deliveries, whether sent or waiting, and their finds.
+// Whether it's among their deliveries, sent or waiting, or their finds.
+spec fn State.has_had(self, reader: Reader, article: Reference) -> Bool {
+  any key: (Reader, Number) {
+    key.0 == reader
+      and (@deliveries.row(key)?.article == article or @finds.row(key)?.article == article)
+  }
+}
+
 fn State.articles_had(self, reader: Reader) -> Set<Reference> {
+  claim every article: Reference { result.has(article) == @has_had(reader, article) }
+
   var had = Set<Reference>()
-  for row in @deliveries.all().under(reader) { had.add(row.value().article) }
-  for row in @finds.all().under(reader) { had.add(row.value().article) }
+  for row in @deliveries.all().under(reader) {
+    invariant every article: Reference {
+      if had.has(article) { @has_had(reader, article) }
+    }
+
+    invariant every key: (Reader, Number) {
+      if key.0 == reader and @deliveries.row(key) is some(delivery) {
+        had.has(delivery.article) or _rest.rows_left().has(key)
+      }
+    }
+
+    had.add(row.value().article)
+  }
+
+  for row in @finds.all().under(reader) {
+    invariant every article: Reference {
+      if had.has(article) { @has_had(reader, article) }
+    }
+
+    invariant every key: (Reader, Number) {
+      if key.0 == reader and @deliveries.row(key) is some(delivery) { had.has(delivery.article) }
+    }
+
+    invariant every key: (Reader, Number) {
+      if key.0 == reader and @finds.row(key) is some(find) {
+        had.has(find.article) or _rest.rows_left().has(key)
+      }
+    }
+
+    had.add(row.value().article)
+  }
+
   had
 }
 
@@ -75,22 +114,84 @@ fn State.weigh_saved(self, saved: Terms, repeated: RepeatedWords?, articles: Int
 
 pub fn State.find_count(self, reader: Reader) -> Int { @finds.count_under(reader) }
 
+// Whether everything but this reader's finds is as it was, including every threshold.
+spec fn State.changed_only_finds(self, was: State, reader: Reader) -> Bool {
+  identical(self, State { ..was, finds: @finds })
+    and every other: Reader { other == reader or @has_same_finds(was, other) }
+}
+
+spec fn State.has_same_finds(self, was: State, reader: Reader) -> Bool {
+  @finds.count_in(:under(reader)) == was.finds.count_in(:under(reader)) and every number: Number {
+    @finds.row((reader, number)) == was.finds.row((reader, number))
+  }
+}
+
+spec fn State.keeps_finds(self, was: State, reader: Reader) -> Bool {
+  every number: Number {
+    if was.finds.row((reader, number)) is some(find) { @finds.row((reader, number)) == find }
+  }
+}
+
+// Whether these follow the reader's earlier finds, in order.
+spec fn State.has_added_finds(self, was: State, reader: Reader, found: [Find]) -> Bool {
+  earlier = was.finds.count_in(:under(reader))
+  @finds.count_in(:under(reader)) == earlier + found.size and every number: Number {
+    if earlier < number <= earlier + found.size {
+      @finds.row((reader, number)) == found[number - earlier - 1]
+    } else {
+      @finds.row((reader, number)) == was.finds.row((reader, number))
+    }
+  }
+}
+
 // Gives the results of a search the reader's next numbers, and returns those.
 pub fn State.add_finds(edit self, reader: Reader, found: [Find]) -> List<Number> {
+  spec earlier = (old @finds).count_in(:under(reader))
+  claim @changed_only_finds(old self, reader)
+  claim if succeeds {
+    @has_added_finds(old self, reader, found)
+      and result.size == found.size
+      and every i in 0..result.size { result[i] == earlier + 1 + i }
+  }
+
+  claim @keeps_finds(old self, reader)
+  claim if (old self).is_valid() { @is_valid() }
+
   var had = @articles_had(reader)
   first = @find_count(reader) + 1
   for i, find in found {
-    if not @articles.has(find.article) { panic("an article is never removed") }
+    invariant @changed_only_finds(old self, reader) and @keeps_finds(old self, reader)
+    invariant @has_added_finds(old self, reader, found[..i])
+    invariant every article: Reference { had.has(article) == @has_had(reader, article) }
+    invariant if (old self).is_valid() { @is_valid() }
 
     // The search can't have seen an earlier look back whose save was still in doubt.
     if not had.add(find.article) { fail Rejection.busy }
-    @finds.insert((reader, first + i), find)
+    @add_find(reader, first + i, find)
   }
 
   List.filled_by(found.size, i => first + i)
 }
 
+fn State.add_find(edit self, reader: Reader, number: Number, find: Find) {
+  proved require number == @finds.count_in(:under(reader)) + 1
+  proved require not @has_had(reader, find.article)
+  claim @changed_only_finds(old self, reader)
+  claim @finds.count_in(:under(reader)) == number
+  claim (old @finds).row((reader, number)) is none and @finds.row((reader, number)) == find
+  claim @finds.differs_only_at(old @finds, (reader, number))
+  claim if (old self).is_valid() { @is_valid() }
+
+  if not @articles.has(find.article) { panic("an article is never removed") }
+  @finds.insert((reader, number), find)
+}
+
 pub fn State.find_with_text(self, reader: Reader, number: Number) -> (Find, Clipping) {
+  claim succeeds == (@finds.row((reader, number)) is not none)
+  claim if succeeds {
+    @finds.row((reader, number)) == result.0 and @articles.row(result.0.article)?.text == result.1
+  }
+
   find = @find(reader, number)
   (find, @article(find.article).text)
 }

@@ -121,6 +121,7 @@ spec fn State.is_valid(self) -> Bool {
     // Otherwise they'd be offered nothing, or publishing would panic.
     @is_subscribed(reader) == (@paces.row(reader) is not none)
       and @has_every_delivery(reader)
+      and @has_every_find(reader)
       and @has_no_article_twice(reader)
   }
 }
@@ -137,11 +138,21 @@ spec fn State.has_every_delivery(self, reader: Reader) -> Bool {
   }
 }
 
+// Whether the reader's finds are numbered from 1 with no gaps, and each has an article to show.
+spec fn State.has_every_find(self, reader: Reader) -> Bool {
+  every number: Number {
+    is_counted = 1 <= number <= @finds.count_in(:under(reader))
+    match @finds.row((reader, number)) {
+      some(find) => is_counted and @articles.row(find.article) is not none
+      none => not is_counted
+    }
+  }
+}
+
 spec fn State.has_no_article_twice(self, reader: Reader) -> Bool {
-  every first: Number, second: Number {
-    if @deliveries.row((reader, first)) is some(a)
-        and @deliveries.row((reader, second)) is some(b) {
-      first == second or a.article != b.article
+  every first: Label, second: Label {
+    if @reference_of(reader, first) is some(a) and @reference_of(reader, second) is some(b) {
+      first == second or a != b
     }
   }
 }
