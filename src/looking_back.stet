@@ -16,9 +16,53 @@ const max_repeated_words = 2_000_000
 // noise.
 type RepeatedWords = Map<Text, Int>
 
+// Whether they're in order, and no candidate that's left out would have had a place.
+spec fn State.are_best(self, reader: Reader, search: Search, best: [Find]) -> Bool {
+  best.size <= search.count
+    and finds.is_ranked(best)
+    and every find in best { @is_true_find(reader, search, find) }
+    and every article: Reference {
+      if @is_candidate(reader, search, article) {
+        finds.accounts_for(best, search.count, article, @score_now(reader, article))
+      }
+    }
+}
+
+spec fn State.is_candidate(self, reader: Reader, search: Search, article: Reference) -> Bool {
+  @articles.row(article) is not none
+    and article.starts_with(search.prefix)
+    and not @has_had(reader, article)
+    and @score_now(reader, article) >= 20_000
+}
+
+spec fn State.is_true_find(self, reader: Reader, search: Search, find: Find) -> Bool {
+  @is_candidate(reader, search, find.article)
+    and find.score == @score_now(reader, find.article)
+    and @profiles.row(reader) is some(profile)
+    and @articles.row(find.article) is some(saved)
+    and find.words == profile.strongest_words(@weighted_now(saved.terms), words_per_delivery)
+}
+
+spec fn State.score_now(self, reader: Reader, article: Reference) -> Int {
+  profile = @profiles.row(reader) else return 0
+  saved = @articles.row(article) else return 0
+  profile.exact_score(@weighted_now(saved.terms))
+}
+
+spec fn State.weighted_now(self, saved: Terms) -> Terms {
+  counts = saved.keys().map(word => max(@exact_count(word), 1))
+  terms.weighted_by_rarity(saved, counts, @articles.count_in(:all))
+}
+
 // Returns them from the best down. It reads every article under the prefix, so call it on a
 // snapshot, and not in a change, which would hold up every other.
 pub fn State.search(self, reader: Reader, search: Search) -> List<Find> {
+  claim if @is_subscribed(reader) {
+    succeeds and @are_best(reader, search, result)
+  } else {
+    fails Rejection.unsubscribed
+  }
+
   profile = @profile(reader)
   had = @articles_had(reader)
   articles = @articles.size()
@@ -27,15 +71,28 @@ pub fn State.search(self, reader: Reader, search: Search) -> List<Find> {
 
   var best = List<Find>()
   for row in @articles.all().with_prefix(search.prefix) {
+    invariant best.size <= search.count and finds.is_ranked(best)
+    invariant every find in best { @is_true_find(reader, search, find) }
+    invariant every find in best { not _rest.rows_left().has(find.article) }
+    invariant every other: Reference {
+      if @is_candidate(reader, search, other) and not _rest.rows_left().has(other) {
+        @score_now(reader, other) <= Int.max_value()
+          and finds.accounts_for(best, search.count, other, @score_now(reader, other))
+      }
+    }
+
     article = row.key()
     if had.has(article) { continue }
     weighted = row.read(saved => @weigh_saved(saved.terms, repeated, articles))
+    prove @articles.row(article) is some(stored)
+      and identical(weighted, @weighted_now(stored.terms))
     score = profile.score(weighted)
-    place = best.find_where(find => not find.outranks(article, score)) else best.size
-    if score >= finds.min_score and place < search.count {
+    prove score == @score_now(reader, article)
+    prove article.starts_with(search.prefix)
+    prove @is_candidate(reader, search, article) == (score >= finds.min_score)
+    if score >= finds.min_score and finds.has_place(best, search.count, article, score) {
       words = profile.strongest_words(weighted, words_per_delivery)
-      best.insert(place, Find { article, score, words })
-      best.truncate(search.count)
+      finds.rank(edit best, search.count, Find { article, score, words })
     }
   }
 
@@ -89,10 +146,21 @@ fn State.articles_had(self, reader: Reader) -> Set<Reference> {
   had
 }
 
+spec fn State.repeats_just(self, repeated: RepeatedWords) -> Bool {
+  every word: Text { (repeated.get(word) else 1) == max(@exact_count(word), 1) }
+}
+
 // Returns none if there are over `limit` of them.
 fn State.repeated_words(self, limit: Int) -> RepeatedWords? {
+  claim if result is some(known) { @repeats_just(known) }
+
   var repeated = RepeatedWords()
   for row in @articles_with_word.all() {
+    invariant every word: Text {
+      (repeated.get(word) else 1)
+        == if _rest.rows_left().has(word) { 1 } else { max(@exact_count(word), 1) }
+    }
+
     if row.value() > 1 { repeated[row.key()] = row.value() }
     if repeated.size > limit { return none }
   }
@@ -100,14 +168,23 @@ fn State.repeated_words(self, limit: Int) -> RepeatedWords? {
   repeated
 }
 
-// A saved article has already been counted, so each of its words is in one article at least.
 fn State.weigh_saved(self, saved: Terms, repeated: RepeatedWords?, articles: Int) -> Terms {
-  counts = saved.keys().map(word => match repeated {
-    some(known) => known.get(word) else 1
-    none => max(@count_with(word), 1)
-  })
+  proved require articles == @articles.count_in(:all)
+  proved require if repeated is some(known) { @repeats_just(known) }
+  claim identical(result, @weighted_now(saved))
 
-  terms.weighted_by_rarity(saved, counts, articles)
+  terms.weighted_by_rarity(saved, @saved_counts(saved.keys(), repeated), articles)
+}
+
+// A saved article has already been counted, so each of its words is in one article at least.
+fn State.saved_counts(self, words: [Text], repeated: RepeatedWords?) -> List<Int> {
+  proved require if repeated is some(known) { @repeats_just(known) }
+  claim result == words.map(word => max(@exact_count(word), 1))
+
+  match repeated {
+    some(known) => words.map(word => known.get(word) else 1)
+    none => words.map(word => max(@count_with(word), 1))
+  }
 }
 
 // ## Finds
