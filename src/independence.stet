@@ -4,10 +4,15 @@ part of state
 
 import ./commands { Change, Query }
 
-// Every change that a reader's connections make. Add a case for a new one that isn't a `Change`.
+// Every change that a reader's connections make, apart from saving finds, which is an `Event`. Add
+// a case for a new one that isn't a `Change`.
 pub type Action = subscribe(Profile, Wanted) | follow | take_unsent(Follower) | change(Change)
 
-pub type Event = publish(Reference, Article) | act(Reader, Action) | ask(Query)
+pub type Event =
+  | publish(Reference, Article)
+  | act(Reader, Action)
+  | ask(Query)
+  | add_finds(Reader, List<Find>)
 
 type Outcome =
   | done
@@ -37,6 +42,10 @@ pub fn others_make_no_difference(start: State, reader: Reader, history: [Event])
       :ask(query) => if not answers_alike(crowded, alone, reader, query) {
         return proof_only(false)
       }
+      :add_finds(actor, found) if actor == reader => {
+        if not adds_alike(edit crowded, edit alone, reader, found) { return proof_only(false) }
+      }
+      :add_finds(actor, found) => _ = crowded.try_adding(actor, found)
     }
   }
 
@@ -91,6 +100,30 @@ fn answers_alike(a: State, b: State, reader: Reader, query: Query) -> Bool {
   }
 
   a.ask(reader, query) == b.ask(reader, query)
+}
+
+// Returns none if it's refused as busy.
+fn State.try_adding(edit self, actor: Reader, found: [Find]) -> List<Number>? {
+  claim every reader: Reader { reader == actor or @looks_same_as(old self, reader) }
+
+  @add_finds(actor, found) catch _ { return none }
+}
+
+fn adds_alike(edit a: State, edit b: State, reader: Reader, found: [Find]) -> Bool {
+  proved require a.looks_same_as(b, reader)
+  claim result
+  claim a.looks_same_as(b, reader)
+
+  proof have_had_alike(a, b, reader)
+  proof have_had_alike(b, a, reader)
+  a.try_adding(reader, found) == b.try_adding(reader, found)
+}
+
+proof fn have_had_alike(a: State, b: State, reader: Reader) {
+  require a.has_same_mail(b, reader), a.has_same_finds(b, reader)
+  claim every article: Reference {
+    if a.has_had(reader, article) { b.has_had(reader, article) }
+  }
 }
 
 fn publish_in_both(

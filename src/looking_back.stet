@@ -225,8 +225,11 @@ spec fn State.has_added_finds(self, was: State, reader: Reader, found: [Find]) -
 pub fn State.add_finds(edit self, reader: Reader, found: [Find]) -> List<Number> {
   spec earlier = (old @finds).count_in(:under(reader))
   claim @changed_only_finds(old self, reader)
-  claim if succeeds {
-    @has_added_finds(old self, reader, found)
+  claim if any find in found { (old self).has_had(reader, find.article) } {
+    fails Rejection.busy and identical(self, old self)
+  } else {
+    succeeds
+      and @has_added_finds(old self, reader, found)
       and result.size == found.size
       and every i in 0..result.size { result[i] == earlier + 1 + i }
   }
@@ -234,7 +237,10 @@ pub fn State.add_finds(edit self, reader: Reader, found: [Find]) -> List<Number>
   claim @keeps_finds(old self, reader)
   claim if (old self).is_valid() { @is_valid() }
 
+  // The search can't have seen an earlier look back whose save was still in doubt.
   var had = @articles_had(reader)
+  if found.any(find => had.has(find.article)) { fail Rejection.busy }
+
   first = @find_count(reader) + 1
   for i, find in found {
     invariant @changed_only_finds(old self, reader) and @keeps_finds(old self, reader)
@@ -242,8 +248,7 @@ pub fn State.add_finds(edit self, reader: Reader, found: [Find]) -> List<Number>
     invariant every article: Reference { had.has(article) == @has_had(reader, article) }
     invariant if (old self).is_valid() { @is_valid() }
 
-    // The search can't have seen an earlier look back whose save was still in doubt.
-    if not had.add(find.article) { fail Rejection.busy }
+    if not had.add(find.article) { panic("a search lists an article once") }
     @add_find(reader, first + i, find)
   }
 

@@ -35,6 +35,7 @@ claim never uses State.unsubscribe except [commands.apply]
 claim never uses State.set_wanted except [commands.apply]
 claim never uses State.mark except [commands.apply]
 claim never uses State.unmark except [commands.apply]
+claim never uses State.add_finds except [reader.look_back]
 
 data Options is cli.Cli {
   listen: net.Address,  // where clients connect

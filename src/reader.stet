@@ -5,7 +5,7 @@ import server/saved_state
 import server/store
 import ./article { Clipping }
 import ./commands
-import ./finds { Search }
+import ./finds { Find, Search }
 import ./following
 import ./mailbox { Follower }
 import ./pace { Wanted }
@@ -31,6 +31,7 @@ pub fn serve(edit connection: listener.Connection, reader: Reader) {
   claim before State.subscribe(_, who, _, _) { who == reader }
   claim before State.follow(_, who) { who == reader }
   claim before following.send_until_request(_, who, _) { who == reader }
+  claim before look_back(who, _) { who == reader }
   claim before State.mark(_, who, _, _) { who == reader }
   claim before State.unmark(_, who, _) { who == reader }
   claim before State.set_wanted(_, who, _) { who == reader }
@@ -56,6 +57,10 @@ fn Session.respond(edit self, line: [u8]) -> Text {
 
   claim before commands.answer(_, _, asked) {
     protocol.parse_reader_request(line) returned :query(asked)
+  }
+
+  claim before look_back(_, asked) {
+    protocol.parse_reader_request(line) returned :look_back(asked)
   }
 
   claim if succeeds and protocol.parse_reader_request(line) returns :change(_) {
@@ -106,13 +111,29 @@ fn Session.follow(edit self) -> Text {
   "OK {sent}"
 }
 
-// Others go on publishing while it searches a snapshot. None of the snapshot's articles can be
-// delivered meanwhile, since that only happens as an article is published.
 fn look_back(reader: Reader, search: Search) -> Text {
+  claim before State.search(_, who, asked) { who == reader and asked == search }
+  claim before State.add_finds(_, who, saved) {
+    who == reader and search_snapshot(reader, search) returned saved
+  }
+
+  // An OK means that the finds were saved, in one change.
+  claim if succeeds {
+    State.add_finds returned _ and saved_state.Database.change returned _
+  }
+
+  claim saved_state.Database.change.calls.size <= 1
+
   _turn = Turns.begin(reader) else fail Rejection.busy
-  found = store.read_state(database.state(), state => state.search(reader, search))
+  found = search_snapshot(reader, search)
   numbers = database.change(rules.no_caller(), (state, _) => state.add_finds(reader, found))
   replies.new_finds(numbers)
+}
+
+// Others go on publishing while this runs. None of the snapshot's articles can be delivered
+// meanwhile, since that only happens as an article is published.
+fn search_snapshot(reader: Reader, search: Search) -> List<Find> {
+  store.read_state(database.state(), state => state.search(reader, search))
 }
 
 // Returns the reply once the change is on disk.
