@@ -114,16 +114,7 @@ fn adds_alike(edit a: State, edit b: State, reader: Reader, found: [Find]) -> Bo
   claim result
   claim a.looks_same_as(b, reader)
 
-  proof have_had_alike(a, b, reader)
-  proof have_had_alike(b, a, reader)
   a.try_adding(reader, found) == b.try_adding(reader, found)
-}
-
-proof fn have_had_alike(a: State, b: State, reader: Reader) {
-  require a.has_same_mail(b, reader), a.has_same_finds(b, reader)
-  claim every article: Reference {
-    if a.has_had(reader, article) { b.has_had(reader, article) }
-  }
 }
 
 fn publish_in_both(
