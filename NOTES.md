@@ -1,7 +1,9 @@
 # Notes
 
 ## Open questions about the spec
-There are none.
+- Should a correction change what an earlier mark on that article taught? The ticket doesn't say.
+  For now it does: the mark stays, and teaches the corrected words in place of the old ones. Rule 2
+  decided it, since otherwise the same samples and marks could give two different profiles.
 
 ## Rules that must always hold
 1. Nobody else's feedback changes my profile, or what I'm sent.
@@ -13,6 +15,9 @@ There are none.
 6. My threshold moves toward the number of deliveries that I asked for.
 7. A look back gives me exactly the best articles that I haven't had.
 8. Looking back never moves my threshold, and never changes what another reader is sent or finds.
+9. After a correction, every word is exactly as rare as if the article had been published with that
+   text.
+10. A correction never makes a delivery or moves a threshold.
 
 ## Other rules
 - A reader wants a number of deliveries for each 1,000 articles published, and not for each day,
@@ -20,7 +25,11 @@ There are none.
 - "Only once" outranks "always arrives", so a delivery is saved as sent before it's sent. A reader
   sees a gap in the numbers, and can ask for the one that was lost.
 - Two articles are the same if their references are. The same text under another reference, such as
-  a reprint, is another article, and may be delivered or found too.
+  a reprint, is another article, and may be delivered or found too. A corrected article is the same
+  one, so a reader who has had it doesn't find it again.
+- A delivery that's waiting is still sent after a correction, even if the new text wouldn't have
+  matched. One that's already counted as sent, and on its way to a slow reader, keeps the old text.
+- The last correction to arrive wins, so a late retry of an earlier one puts that text back.
 - Taking back a mark doesn't restore the threshold. That follows the deliveries that were made,
   which can't be taken back.
 - Whoever the operator gave a token may subscribe or publish. A reader has one subscription, so
@@ -43,13 +52,14 @@ There are none.
 - Samples don't count toward rarity, so one reader's can't affect another's scores.
 - A subscription is only delivered articles that are published after it starts.
 - A look back uses the profile and the archive as they were when it began. Its finds are saved even
-  if the reader marks, unsubscribes or disconnects meanwhile.
+  if the reader marks, unsubscribes or disconnects meanwhile, or an article is corrected.
 - A connection's later requests, and its `MATCH` lines if it's following, wait for its look back.
 - A delivery or a find names up to five words, and only ones that raised its score.
 - A reader gets fewer deliveries than they want if too few articles score 0.02. `WANT` keeps the
   threshold where it is, and changes only how it moves from then on.
 - A profile holds up to 250,000 words and marks in all, where a word that's both liked and disliked
-  counts twice. Past that, `SUBSCRIBE` and `MARK` get `ERR full`, which `UNMARK` never does.
+  counts twice. Past that, `SUBSCRIBE` and `MARK` get `ERR full`, which `UNMARK` never does. Nor
+  does `CORRECT`, which may take a profile past it, so that no reader can block a correction.
 - A connection's samples are dropped when it closes, or when `SUBSCRIBE` succeeds. To change the
   samples of a subscription, end it and start another.
 - Deliveries outlast `UNSUBSCRIBE`. Those that were waiting are still sent, the numbers carry on,
