@@ -37,6 +37,11 @@ fn Tally.add(edit self, clipping: Terms, times: Int) {
   }
 }
 
+fn Tally.replace(edit self, earlier: Terms, later: Terms) {
+  @add(earlier, -1)
+  @add(later, 1)
+}
+
 pub type Profile {
   liked: Tally,                // the samples, and the articles that are marked useful
   disliked: Tally = Tally {},  // the articles that are marked useless
@@ -117,6 +122,16 @@ pub fn Profile.unmark(edit self, label: Label, article: Terms) {
     some(:useless) => @disliked.add(article, -1)
     none => {}
   }
+}
+
+// Returns the profile that the same marks give once a marked article's terms have changed.
+pub fn Profile.corrected(take self, label: Label, earlier: Terms, later: Terms) -> Profile {
+  match @marks.get(label) else panic("the article is marked") {
+    :useful => @liked.replace(earlier, later)
+    :useless => @disliked.replace(earlier, later)
+  }
+
+  self
 }
 
 pub fn Profile.is_within_quota(self) -> Bool {

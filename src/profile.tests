@@ -50,6 +50,23 @@ test "useless marks can outweigh one sample among several" {
   expect profile.score(terms.of("fire")) == 333_333
 }
 
+test "a mark on a corrected article is as if it had been made on the new text" {
+  verdict = each(Verdict.all)
+  scan = terms.of(each("cbolera at the docks", "* * *"))
+  proof_read = terms.of(each("cholera at the docks, the docks", "..."))
+
+  var unmarked = profile_of(["the cholera"])
+  unmarked.mark(:delivery(1), terms.of("cbolera in town"), verdict)
+  var early = copy unmarked, late = copy unmarked
+  early.mark(:find(1), scan, verdict)
+  late.mark(:find(1), proof_read, verdict)
+
+  var corrected = early.corrected(:find(1), scan, proof_read)
+  expect corrected == late
+  corrected.unmark(:find(1), proof_read)
+  expect corrected == unmarked
+}
+
 const delivered = ["fire at the mill", "the mill, the mill", "flood", "fire at the mill"]
 const labels: List<Label> = [:delivery(1), :find(1), :delivery(2), :find(2)]
 
