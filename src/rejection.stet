@@ -2,10 +2,10 @@
 pub type Rejection =
   | unknown       // There's no such command.
   | bad           // An argument is missing, malformed or out of range.
-  | conflict      // Another text was already published under that reference.
+  | conflict      // The article with that reference has another text.
   | empty         // A sample has no words, or there are no samples to subscribe with.
   | full          // There are too many samples, or the profile would be over its quota.
   | subscribed    // The reader already has a subscription.
   | unsubscribed  // The reader has no subscription.
-  | missing       // The reader has no such find, or hasn't been sent such a delivery.
+  | missing       // There's no such article or find, or no such delivery has been sent.
   | busy          // Another look back of the reader's hasn't finished.

@@ -1,5 +1,5 @@
 // The stored data, and the rules that every change to it has to follow.
-part independence, looking_back
+part correcting, independence, looking_back
 
 import server/saved_state
 import server/store
@@ -44,10 +44,17 @@ pub fn State.new() -> State { State {} }
 pub State is saved_state.Stored {
   // This runs after every change, and nothing is saved if a rule is broken.
   fn rules(before: State, after: State, edit tx: saved_state.Tx) {
-    articles_are_fixed = after.articles.all_old_rows(before.articles, _ => false)
-    kept_articles_are_fixed =
-      tx.keeps_rule("an article is never changed or removed", articles_are_fixed)
-    proved require kept_articles_are_fixed
+    articles_stay = after.articles.all_changes(before.articles, (_, _, row) => row is not none)
+    kept_articles_stay = tx.keeps_rule("an article is never removed", articles_stay)
+    proved require kept_articles_stay
+
+    is_correction = not after.articles.all_old_rows(before.articles, _ => false)
+    corrections_are_quiet = not is_correction
+      or (after.deliveries.all_changes(before.deliveries, (_, _, _) => false)
+        and after.paces.all_changes(before.paces, (_, _, _) => false))
+    kept_corrections_are_quiet =
+      tx.keeps_rule("a correction makes no delivery and moves no threshold", corrections_are_quiet)
+    proved require kept_corrections_are_quiet
 
     deliveries_are_fixed = after.deliveries.all_old_rows(before.deliveries, _ => false)
     kept_deliveries_are_fixed =
@@ -108,7 +115,8 @@ pub State is saved_state.Stored {
       if before.is_valid()
           and before.paces.row(reader) is some(earlier)
           and after.paces.row(reader) is some(later) {
-        later.threshold == earlier.threshold or not identical(after.articles, before.articles)
+        later.threshold == earlier.threshold
+          or after.articles.count_in(:all) > before.articles.count_in(:all)
       }
     }
 
