@@ -30,6 +30,7 @@ claim never uses replies.match_line except [following.send_match]
 
 // Each of these changes is made only by the command that asks for it.
 claim never uses State.publish except [publisher.respond]
+claim never uses State.correct except [publisher.respond]
 claim never uses State.subscribe except [reader.Session.subscribe]
 claim never uses State.unsubscribe except [commands.apply]
 claim never uses State.set_wanted except [commands.apply]

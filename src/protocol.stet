@@ -8,10 +8,12 @@ import ./profile { Verdict }
 import ./rejection { Rejection }
 
 pub const max_sign_in_size = 1_024
+
+// CORRECT is as long a word as PUBLISH.
 pub const max_line_size = "PUBLISH ".size + article.max_reference_size + 1 + article.max_text_size
 
 pub type Role = publisher | reader
-pub type PublisherRequest = publish(Reference, Clipping)
+pub type PublisherRequest = publish(Reference, Clipping) | correct(Reference, Clipping)
 
 pub type ReaderRequest =
   | sample(Clipping)
@@ -33,8 +35,12 @@ pub fn parse_sign_in(line: [u8]) -> (Role, Str)? {
 pub fn parse_publisher_request(line: [u8]) -> PublisherRequest {
   match split_command(line) {
     ("PUBLISH", arguments) => {
-      (reference, text) = first_word(arguments)
-      :publish(valid(Reference.of(reference)), valid(Clipping.of(text)))
+      (reference, text) = parse_article(arguments)
+      :publish(reference, text)
+    }
+    ("CORRECT", arguments) => {
+      (reference, text) = parse_article(arguments)
+      :correct(reference, text)
     }
     else => fail Rejection.unknown
   }
@@ -60,6 +66,11 @@ pub fn parse_reader_request(line: [u8]) -> ReaderRequest {
     ("PROFILE", "") => :query(:profile)
     else => fail Rejection.unknown
   }
+}
+
+fn parse_article(arguments: Str) -> (Reference, Clipping) {
+  (reference, text) = first_word(arguments)
+  (valid(Reference.of(reference)), valid(Clipping.of(text)))
 }
 
 fn parse_search(arguments: Str) -> Search {

@@ -18,9 +18,10 @@ pub fn serve(edit connection: listener.Connection) {
 }
 
 fn respond(line: [u8]) -> Text {
-  // An OK means that this line's article was published, and saved.
+  // An OK means that this line's article was published or corrected, as it asked, and saved.
   claim if succeeds {
-    saved_state.Database.change returned _ and State.publish returned _
+    saved_state.Database.change returned _
+      and (State.publish returned _ or State.correct returned _)
   }
 
   claim before State.publish(_, name, offered) {
@@ -28,8 +29,21 @@ fn respond(line: [u8]) -> Text {
       and identical(offered.terms, terms.of(offered.text))
   }
 
-  :publish(reference, text) = protocol.parse_publisher_request(line)
-  article = Article(text)
-  publication = database.change(rules.no_caller(), (state, _) => state.publish(reference, article))
-  "OK {publication.name}"
+  claim before State.correct(_, name, offered) {
+    protocol.parse_publisher_request(line) returned :correct(name, offered.text)
+      and identical(offered.terms, terms.of(offered.text))
+  }
+
+  match protocol.parse_publisher_request(line) {
+    :publish(reference, text) => {
+      article = Article(text)
+      outcome = database.change(rules.no_caller(), (state, _) => state.publish(reference, article))
+      "OK {outcome.name}"
+    }
+    :correct(reference, text) => {
+      article = Article(text)
+      outcome = database.change(rules.no_caller(), (state, _) => state.correct(reference, article))
+      "OK {outcome.name}"
+    }
+  }
 }
