@@ -22,6 +22,7 @@ const rounding = 0.001
 
 type Person = ann | bo
 type TextIndex = Int where 0 <= it < 6
+type Place = Int where 1 <= it <= 16
 type Few = Int where 1 <= it <= 4
 type Kind = delivery | find
 
@@ -32,6 +33,7 @@ table Kind.label(self, number: Int) -> Label {
 
 type Step =
   | publish(TextIndex)
+  | correct(Place, TextIndex)
   | subscribe(Person, TextIndex, TextIndex)
   | unsubscribe(Person)
   | want(Person, Few)
@@ -43,16 +45,18 @@ data ModelReader {
   samples: List<Text> = [],  // It's empty if they aren't subscribed.
   wanted: Int = 0,
   threshold: F64 = 0.0,
-  delivered: List<Text> = [],
+  delivered: List<Text> = [],  // These two hold references.
   found: List<Text> = [],
-  had: List<Text> = [],  // the references of both
   marks: Map<Label, Verdict> = Map(),
 }
 
-fn cosine(clipping: Str, article: Str, published: [Text]) -> F64 {
+// The present text under each reference.
+type Published = Map<Text, Text>
+
+fn cosine(clipping: Str, article: Str, published: Published) -> F64 {
   var product = 0.0, clipping_squares = 0.0, article_squares = 0.0
   for word in Set.of("{clipping} {article}".words().map(each_word => "{each_word}")) {
-    with_word = published.count(text => text.words().has(word))
+    with_word = published.count((_, text) => text.words().has(word))
     rarity = (F64(published.size + 1) / (F64(with_word) + 0.5)).ln()
     discount = if word is "the" | "at" | "in" | "and" | "a" { 0.1 } else { 1.0 }
     in_clipping = strength(word, clipping)
@@ -70,20 +74,22 @@ fn strength(word: Str, text: Str) -> F64 {
   if count == 0 { 0.0 } else { 1.0 + F64(count).ln() }
 }
 
-fn ModelReader.text_of(self, label: Label) -> Text? {
+fn ModelReader.reference_of(self, label: Label) -> Text? {
   match label {
     :delivery(number) => @delivered.get(number - 1)
     :find(number) => @found.get(number - 1)
   }
 }
 
-fn ModelReader.marked(self, wanted: Verdict) -> List<Text> {
-  @marks.filter_map((label, verdict) => if verdict == wanted { @text_of(label) } else { none })
+fn ModelReader.marked(self, wanted: Verdict, published: Published) -> List<Text> {
+  @marks
+    .filter_map((label, verdict) => if verdict == wanted { @reference_of(label) } else { none })
+    .map(reference => published[reference])
 }
 
-fn ModelReader.score(self, article: Str, published: [Text]) -> F64 {
-  liked = @samples + @marked(:useful)
-  disliked = @marked(:useless)
+fn ModelReader.score(self, article: Str, published: Published) -> F64 {
+  liked = @samples + @marked(:useful, published)
+  disliked = @marked(:useless, published)
   liked.sum(text => cosine(text, article, published)) / F64(liked.size)
     - disliked.sum(text => cosine(text, article, published)) / F64(
       max(liked.size, 2 * disliked.size)
@@ -93,12 +99,12 @@ fn ModelReader.score(self, article: Str, published: [Text]) -> F64 {
 type Both {
   state: State = State.new(),
   readers: List<ModelReader> = [ModelReader {}, ModelReader {}],
-  published: List<Text> = [],
+  published: Published = Map(),
 }
 
 fn Both.publish(edit self, text: Str) {
-  @published.push(text)
-  reference = "article-{@published.size}"
+  reference = "article-{@published.size + 1}"
+  @published[reference] = text
   expect @state.publish(reference, Article(text)) == :new
 
   for person in Person.all {
@@ -115,8 +121,7 @@ fn Both.publish(edit self, text: Str) {
       expect score < reader.threshold + rounding
     } else {
       [letter] = letters else panic("an article arrived twice")
-      reader.delivered.push(text)
-      reader.had.push(reference)
+      reader.delivered.push(reference)
       expect letter.number == reader.delivered.size
       expect letter.delivery.article == reference and letter.text == text
       expect (F64(letter.delivery.score) / 1e6 - score).abs() < rounding
@@ -129,6 +134,18 @@ fn Both.publish(edit self, text: Str) {
   }
 }
 
+// No reader's part of the model changes. The next article shows any stray delivery or threshold.
+fn Both.correct(edit self, reference: Str, text: Str) {
+  if not @published.has(reference) {
+    expect @state.correct(reference, Article(text)) fails Rejection.missing
+    return
+  }
+
+  outcome = @state.correct(reference, Article(text))
+  expect (outcome == :repeat) == (@published[reference] == text)
+  @published[reference] = text
+}
+
 fn Both.look_back(edit self, person: Person, search: Search) {
   edit reader = @readers[Int(person)]
   if reader.samples.is_empty() {
@@ -137,9 +154,9 @@ fn Both.look_back(edit self, person: Person, search: Search) {
   }
 
   var left = Map<Text, (Text, F64)>()
-  for i, text in @published {
-    reference = "article-{i + 1}"
-    if reference.starts_with(search.prefix) and not reader.had.has(reference) {
+  had = reader.delivered + reader.found
+  for reference, text in @published {
+    if reference.starts_with(search.prefix) and not had.has(reference) {
       left[reference] = (text, reader.score(text, @published))
     }
   }
@@ -149,8 +166,7 @@ fn Both.look_back(edit self, person: Person, search: Search) {
   for number in numbers {
     (find, shown) = @state.find_with_text(person.name, number)
     (text, score) = left.swap_remove(find.article) else panic("it was had, or has another prefix")
-    reader.found.push(text)
-    reader.had.push(find.article)
+    reader.found.push(find.article)
     expect number == reader.found.size and shown == text
     expect (F64(find.score) / 1e6 - score).abs() < rounding and find.score >= 20_000
     expect left.all((_, other) => other.1 < score + rounding)
@@ -162,6 +178,7 @@ fn Both.look_back(edit self, person: Person, search: Search) {
 fn Both.take_step(edit self, step: Step) {
   match step {
     :publish(index) => @publish(texts[index])
+    :correct(place, index) => @correct("article-{place}", texts[index])
     :subscribe(person, first, second) => {
       edit reader = @readers[Int(person)]
       profile = Profile([terms.of(texts[first]), terms.of(texts[second])])
@@ -203,7 +220,7 @@ fn Both.take_step(edit self, step: Step) {
 }
 
 fn ModelReader.can_mark(self, label: Label) -> Bool {
-  not @samples.is_empty() and @text_of(label) is not none
+  not @samples.is_empty() and @reference_of(label) is not none
 }
 
 fn succeeds_at(action: fn() fails Rejection) -> Bool {
@@ -211,7 +228,7 @@ fn succeeds_at(action: fn() fails Rejection) -> Bool {
   true
 }
 
-test "the broker agrees with the model" (steps: List<Step>) {
+test "the broker agrees with the model" (steps: List<Step>, starts_marked: Bool) {
   // Both readers start with finds and deliveries to mark, and every text is scored again at the
   // end.
   var both = Both {}
@@ -220,6 +237,11 @@ test "the broker agrees with the model" (steps: List<Step>) {
   both.take_step(:subscribe(:bo, 2, 3))
   for text in texts { both.publish(text) }
   for person in Person.all { both.look_back(person, Search { count: 2 }) }
+  if starts_marked {
+    both.take_step(:mark(:ann, :delivery, 1, :useful))
+    both.take_step(:mark(:bo, :find, 1, :useless))
+  }
+
   for step in steps { both.take_step(step) }
   for person in Person.all { both.look_back(person, Search { count: 100 }) }
   for text in texts { both.publish(text) }
