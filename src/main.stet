@@ -43,6 +43,10 @@ data Options is cli.Cli {
   data: cli.File?,      // the folder that holds everything saved (data by default)
 }
 
+// A correction rewrites every profile that has a mark on its article, in one change. With a limit
+// on that, a few large profiles could keep an article from ever being corrected.
+const store_options: saved_state.Options = saved_state.Options { max_change_bytes: system.no_limit }
+
 fn run_listener(address: net.Address, tokens: talk.Tokens) {
   has_listened = listener.serve(
     address.host,
@@ -64,7 +68,8 @@ fn main() {
   }
 
   data: Path = options.data?.path() else "data"
-  with saved_state.Store = saved_state_disk.open_in(database, data), Turns = Searchers() {
+  with saved_state.Store = saved_state_disk.open_in(database, data, store_options),
+      Turns = Searchers() {
     database.upkeep().run(() => run_listener(options.listen, tokens))
   }
 }

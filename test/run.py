@@ -160,6 +160,34 @@ def check_largest_inputs():
             assert bo.ask("READ f1").endswith(pages[9])
 
 
+def check_largest_correction():
+    # Each profile takes 2 MB, so together they're over the store's usual limit on one change.
+    scan, proofread = densest_texts(2)
+    filler = [" ".join(f"{n:032}{i:032}" for i in range(1_500)) for n in range(19)]
+    reference = "r" * 200
+    with running_server("corrected"):
+        press = Client("PUBLISHER", "press")
+        press.expect(f"PUBLISH {reference} {scan}", "OK new")
+        for name in CROWD[:40]:
+            reader = Client("READER", name)
+            reader.subscribe([scan] + filler)
+            reader.expect("LOOKBACK 1", "OK f1")
+            reader.expect("MARK f1 useful", "OK")
+        with timed("correct every word of the largest article, which 40 large profiles have marked"):
+            press.expect(f"CORRECT {reference} {proofread}", "OK corrected")
+
+    with running_server("corrected"):
+        Client("PUBLISHER", "press").expect(f"CORRECT {reference} {proofread}", "OK repeat")
+        ann = Client("READER", "ann")
+        ann.subscribe([scan] + filler)
+        unmarked = ann.ask("PROFILE")
+        for name in CROWD[:40]:
+            reader = Client("READER", name)
+            assert reader.ask("READ f1").endswith(proofread)
+            reader.expect("UNMARK f1", "OK")
+            reader.expect("PROFILE", unmarked)
+
+
 def check_long_backlog():
     # Each has a word of its own, so a mark on the wrong one shows in the profile. Each also names
     # one of ten towns, since a word that's in every article is too common to match on.
@@ -257,6 +285,19 @@ def check_large_archive():
         print(f"{longest_wait:6.2f} s  their longest wait")
         assert reply.result() == f"OK {find_names(101, 200)}" and longest_wait < 1
 
+        # The last article that a search reaches keeps changing, between a perfect match and none.
+        press.expect("PUBLISH ~ Wheat", "OK new")
+        bo.subscribe(["Cholera"])
+        with timed("look back while an article is corrected over and over", limit=10):
+            reply = pool.submit(bo.ask, "LOOKBACK 100")
+            while not reply.done():
+                press.expect("CORRECT ~ Cholera", "OK corrected")
+                press.expect("CORRECT ~ Wheat", "OK corrected")
+        assert reply.result() in ["OK", "OK f1"]
+        press.expect("CORRECT ~ Cholera", "OK corrected")
+        bo.expect("LOOKBACK 100", "OK f1" if reply.result() == "OK" else "OK")
+        bo.expect("READ f1", "OK f1 ~ 1.000000 - cholera Cholera")
+
 
 def check_data_from_before_finds():
     # The last build without finds wrote this. "Miasma at Leith" was published before Ann subscribed
@@ -278,7 +319,24 @@ def check_data_from_before_finds():
         ann.expect("PROFILE", "OK cholera=0.470")
 
 
+def check_correction_of_old_data():
+    # It's the same folder, in which both of Ann's deliveries are marked.
+    shutil.unpack_archive(os.path.join(os.path.dirname(__file__), "before_finds.tar.gz"), "fixed")
+    with running_server("fixed"):
+        press, ann = Client("PUBLISHER", "press"), Client("READER", "ann")
+        for label, text in [("1", "Cholera and fever"), ("2", "Cholera cordial")]:
+            reference = ann.ask(f"READ {label}").split()[2]
+            press.expect(f"CORRECT {reference} {text}", "OK corrected")
+            assert ann.ask(f"READ {label}").endswith(text)
+        ann.expect("PROFILE", "OK fever=0.283 cholera=0.204 and=0.028")
+        for label in ["1", "2"]:
+            ann.expect(f"UNMARK {label}", "OK")
+        ann.expect("PROFILE", "OK cholera=0.470")
+
+
 check_largest_inputs()
+check_largest_correction()
 check_long_backlog()
 check_large_archive()
 check_data_from_before_finds()
+check_correction_of_old_data()
