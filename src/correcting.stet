@@ -5,24 +5,94 @@ pub type Correction = corrected | repeat
 
 // A repeat changes nothing, so a publisher that got no reply can safely send a correction again.
 pub fn State.correct(edit self, reference: Reference, article: Article) -> Correction {
+  // So it makes no delivery, and moves no threshold.
+  claim identical(self, State {
+    ..old self,
+    articles: @articles,
+    articles_with_word: @articles_with_word,
+    profiles: @profiles,
+  })
+
+  claim match (old @articles).row(reference) {
+    none => fails Rejection.missing and identical(self, old self)
+    some(earlier) => succeeds
+      and if earlier.text == article.text {
+        result == :repeat and identical(self, old self)
+      } else {
+        result == :corrected
+          and @has_replaced(old self, reference, earlier, article)
+          and every reader: Reader {
+            @has_corrected_mark(old self, reader, reference, earlier.terms, article.terms)
+          }
+      }
+  }
+
+  claim every reader: Reader, samples: List<Terms> {
+    if (old self).has_learned(reader, samples) { @has_learned(reader, samples) }
+  }
+
   earlier = @articles.get(reference) else fail Rejection.missing
   if earlier.text == article.text { return :repeat }
 
   @articles.put(reference, article)
   @recount(earlier.terms, article.terms)
-  for reader in @profiles.all().keys() {
-    @correct_mark(reader, reference, earlier.terms, article.terms)
+  @correct_marks(reference, earlier.terms, article.terms)
+  prove every reader: Reader, samples: List<Terms> {
+    if (old self).has_learned(reader, samples) { @has_learned(reader, samples) }
+  } by {
+    correction_keeps_learning(old self, self, reader, samples, reference, earlier, article)
   }
 
   :corrected
 }
 
+// ## Rarity
+
+// Whether the article has taken the earlier one's place, and its words are counted instead.
+spec fn State.has_replaced(
+  self,
+  was: State,
+  reference: Reference,
+  earlier: Article,
+  article: Article,
+) -> Bool {
+  identical(@articles.row(reference), some(article))
+    and @articles.differs_only_at(was.articles, reference)
+    and @has_recounted(was, earlier.terms, article.terms)
+}
+
+spec fn State.has_recounted(self, was: State, earlier: Terms, later: Terms) -> Bool {
+  every word: Text {
+    @exact_count(word)
+      == was.exact_count(word) - one_if(earlier.has(word)) + one_if(later.has(word))
+  }
+}
+
+spec fn one_if(condition: Bool) -> Int {
+  if condition { 1 } else { 0 }
+}
+
 fn State.recount(edit self, earlier: Terms, later: Terms) {
+  claim identical(self, State { ..old self, articles_with_word: @articles_with_word })
+  claim @has_recounted(old self, earlier, later)
+
   for word, _ in earlier {
+    invariant every other: Text {
+      is_gone = earlier.has(other) and not later.has(other)
+      @exact_count(other)
+        == (old self).exact_count(other) - one_if(is_gone and not _rest.has(other))
+    }
+
     if not later.has(word) { @add_to_count(word, -1) }
   }
 
+  spec halfway = self
   for word, _ in later {
+    invariant every other: Text {
+      is_new = later.has(other) and not earlier.has(other)
+      @exact_count(other) == halfway.exact_count(other) + one_if(is_new and not _rest.has(other))
+    }
+
     if not earlier.has(word) { @add_to_count(word, 1) }
   }
 }
@@ -33,29 +103,131 @@ fn State.add_to_count(edit self, word: Str, step: Int) {
   if count == 0 { @articles_with_word.remove(word) } else { @articles_with_word.put(word, count) }
 }
 
-// UNMARK subtracts an article's present words, so a profile has to hold those. The quota doesn't
-// apply, or one reader's marks could keep a correction from everyone.
-fn State.correct_mark(
-  edit self,
+// ## Marks
+
+// Whether the reader's profile has followed the correction, or is as it was if they have no mark on
+// the article.
+spec fn State.has_corrected_mark(
+  self,
+  was: State,
   reader: Reader,
   reference: Reference,
   earlier: Terms,
   later: Terms,
-) {
-  labels = @profiles.read(reader, profile => profile.marks.keys()) else panic("it's listed")
-  match labels.filter(label => @labeled(reader, label) == reference) {
-    [] => {}
-    [label] => {
-      profile = @profiles.get(reader) else panic("it's listed")
-      @profiles.put(reader, profile.corrected(label, earlier, later))
+) -> Bool {
+  before = was.profiles.row(reader) else return @profiles.row(reader) is none
+  after = @profiles.row(reader) else return false
+  every label: Label {
+    if was.has_marked(reader, label, reference) {
+      identical(after, before.corrected(label, earlier, later))
+        and after.is_correction_of(before, label, earlier, later)
+        and every other: Label {
+          other == label or not was.has_marked(reader, other, reference)
+        }
     }
-    else => panic("a reader has an article once")
+  } and (identical(after, before) or any label: Label { was.has_marked(reader, label, reference) })
+}
+
+spec fn State.has_marked(self, reader: Reader, label: Label, reference: Reference) -> Bool {
+  @mark_on(reader, label) is not none and @reference_of(reader, label) == reference
+}
+
+// UNMARK subtracts an article's present words, so a profile has to hold those. The quota doesn't
+// apply, or one reader's marks could keep a correction from everyone.
+fn State.correct_marks(edit self, reference: Reference, earlier: Terms, later: Terms) {
+  claim identical(self, State { ..old self, profiles: @profiles })
+  claim every reader: Reader {
+    @has_corrected_mark(old self, reader, reference, earlier, later)
+  }
+
+  readers = @profiles.all().keys()
+  for done, reader in readers {
+    invariant identical(self, State { ..old self, profiles: @profiles })
+    invariant every other: Reader {
+      if readers[..done].has(other) {
+        @has_corrected_mark(old self, other, reference, earlier, later)
+      } else {
+        identical(@profiles.row(other), (old @profiles).row(other))
+      }
+    }
+
+    label = @marked_label(reader, reference) else continue
+    profile = @profiles.get(reader) else panic("it's listed")
+    @profiles.put(reader, profile.corrected(label, earlier, later))
   }
 }
 
+// Returns the label under which the reader has marked the article, if they have.
+fn State.marked_label(self, reader: Reader, reference: Reference) -> Label? {
+  claim every label: Label { (result == label) == @has_marked(reader, label, reference) }
+
+  var found: Label? = none
+  labels = try @profiles.read(reader, profile => profile.marks.keys())
+  for done, label in labels {
+    invariant every other: Label {
+      (found == other) == (labels[..done].has(other) and @reference_of(reader, other) == reference)
+    }
+
+    if @labeled(reader, label) != reference { continue }
+    if found is not none { panic("a reader has an article once") }
+    found = label
+  }
+
+  found
+}
+
 fn State.labeled(self, reader: Reader, label: Label) -> Reference? {
+  claim result == @reference_of(reader, label)
+
   match label {
     :delivery(number) => @deliveries.get((reader, number))?.article
     :find(number) => @finds.get((reader, number))?.article
   }
+}
+
+// A profile that held just its samples and marks still does, by the corrected article's words.
+proof fn correction_keeps_learning(
+  was: State,
+  now: State,
+  reader: Reader,
+  samples: [Terms],
+  reference: Reference,
+  earlier: Article,
+  article: Article,
+) {
+  require was.has_learned(reader, samples)
+  require identical(now.deliveries, was.deliveries), identical(now.finds, was.finds)
+  require identical(was.articles.row(reference), some(earlier))
+  require now.has_replaced(was, reference, earlier, article)
+  require now.has_corrected_mark(was, reader, reference, earlier.terms, article.terms)
+  claim now.has_learned(reader, samples)
+
+  before = was.profiles.row(reader) else return
+  after = now.profiles.row(reader) else return
+  prove every archive: Archive {
+    if now.is_archived(reader, archive) { after.is_learned_from(samples, archive) }
+  } by {
+    labels = archive.keys().filter(label => was.reference_of(reader, label) == reference)
+    uncorrected = with_terms(archive, labels, earlier.terms)
+    prove was.is_archived(reader, uncorrected)
+    prove before.is_learned_from(samples, uncorrected)
+    if before.marks.keys().first_where(label => was.has_marked(reader, label, reference))
+        is some(label) {
+      profile.correction_is_learned(
+        before, after, label, earlier.terms, article.terms, samples, uncorrected, archive,
+      )
+    } else {
+      profile.unmarked_articles_are_ignored(before, samples, uncorrected, archive)
+    }
+  }
+}
+
+// Returns the archive with these terms under each of the labels.
+spec fn with_terms(archive: Archive, labels: [Label], words: Terms) -> Archive {
+  claim every label: Label {
+    identical(result.get(label), if labels.has(label) { some(words) } else { archive.get(label) })
+  }
+
+  last = labels.last() else return archive
+  with_terms(archive, labels[..labels.size - 1], words).with_entry(last, words)
 }
