@@ -103,6 +103,28 @@ fn State.add_to_count(edit self, word: Str, step: Int) {
   if count == 0 { @articles_with_word.remove(word) } else { @articles_with_word.put(word, count) }
 }
 
+// Publishes a bad scan and corrects it, and in another copy of the state publishes the good text
+// at once. Every word is then as rare in both. Nothing calls this, and `stet prove` proves it.
+pub fn correction_is_like_publishing(
+  edit corrected: State,
+  edit direct: State,
+  reference: Reference,
+  scan: Article,
+  proofread: Article,
+) -> ProofOnly<Bool> {
+  proved require identical(corrected, direct)
+  proved require direct.articles.row(reference) is none and scan.text != proofread.text
+  claim succeeds and result
+
+  _ = corrected.publish(reference, scan)
+  _ = corrected.correct(reference, proofread)
+  _ = direct.publish(reference, proofread)
+  proof_only(
+    corrected.articles.count_in(:all) == direct.articles.count_in(:all)
+      and every word: Text { corrected.exact_count(word) == direct.exact_count(word) }
+  )
+}
+
 // ## Marks
 
 // Whether the reader's profile has followed the correction, or is as it was if they have no mark on

@@ -120,6 +120,7 @@ pub State is saved_state.Stored {
       }
     }
 
+    proved require if before.has_true_counts() { after.has_true_counts() }
     proved require if before.is_valid() { after.is_valid() }
   }
 }
@@ -165,7 +166,17 @@ spec fn State.has_no_article_twice(self, reader: Reader) -> Bool {
   }
 }
 
-pub proof fn new_state_is_valid() { claim State.new().is_valid() }
+// Whether each word's count is the number of articles that have it now. Rarity then depends on
+// their present texts alone, and not on what they said before.
+spec fn State.has_true_counts(self) -> Bool {
+  every word: Text {
+    @exact_count(word) == @articles.sum(saved => one_if(saved.terms.has(word)))
+  }
+}
+
+pub proof fn new_state_is_valid() {
+  claim State.new().is_valid() and State.new().has_true_counts()
+}
 
 // ## Subscriptions
 
