@@ -10,6 +10,7 @@ pub type Action = subscribe(Profile, Wanted) | follow | take_unsent(Follower) | 
 
 pub type Event =
   | publish(Reference, Article)
+  | correct(Reference, Article)
   | act(Reader, Action)
   | ask(Query)
   | add_finds(Reader, List<Find>)
@@ -35,6 +36,8 @@ pub fn others_make_no_difference(start: State, reader: Reader, history: [Event])
     match event {
       :publish(reference, article) =>
         publish_in_both(edit crowded, edit alone, reader, reference, article)
+      :correct(reference, article) =>
+        correct_in_both(edit crowded, edit alone, reader, reference, article)
       :act(actor, action) if actor == reader => {
         if not acts_alike(edit crowded, edit alone, reader, action) { return proof_only(false) }
       }
@@ -129,4 +132,18 @@ fn publish_in_both(
 
   _ = a.publish(reference, article) catch _ {}
   _ = b.publish(reference, article) catch _ {}
+}
+
+fn correct_in_both(
+  edit a: State,
+  edit b: State,
+  reader: Reader,
+  reference: Reference,
+  article: Article,
+) {
+  proved require a.looks_same_as(b, reader)
+  claim a.looks_same_as(b, reader)
+
+  _ = a.correct(reference, article) catch _ {}
+  _ = b.correct(reference, article) catch _ {}
 }
