@@ -164,7 +164,6 @@ fn State.correct_marks(edit self, reference: Reference, earlier: Terms, later: T
 
   readers = @profiles.all().keys()
   for done, reader in readers {
-    invariant identical(self, State { ..old self, profiles: @profiles })
     invariant every other: Reader {
       if readers[..done].has(other) {
         @has_corrected_mark(old self, other, reference, earlier, later)
