@@ -4,7 +4,8 @@ A TCP broker for historians who follow a newspaper as it digitizes its back issu
 subscribes with a few sample clippings, and is sent each new article that resembles them, with the
 words that counted most. Marking deliveries useful or useless teaches their profile the period's
 vocabulary, and their threshold adjusts toward the number of deliveries that they want. They can also
-look back through the archive with today's profile, mark what turns up, and search again.
+look back through the archive with today's profile, mark what turns up, and search again. The
+publisher can correct a badly scanned article later.
 
 ## Running it
     stet build
@@ -46,6 +47,7 @@ A request is one line of UTF-8, and gets one line in reply, `OK …` or `ERR wor
 | A publisher sends | |
 |-|-|
 | `PUBLISH reference text` | `OK new`, or `OK repeat` if it was already published, so it's safe to retry. The reference is the article's own name, of up to 200 ASCII characters with no spaces. |
+| `CORRECT reference text` | Replaces a published article's text. `OK corrected`, or `OK repeat` if it has that text already, so it's safe to retry. `ERR missing` if it was never published. |
 
 | A reader sends | |
 |-|-|
@@ -78,6 +80,12 @@ from the same reader gets `ERR busy`.
 Finds are named `f1`, `f2`, `f3` and so on, and outlast restarts and `UNSUBSCRIBE`. Each keeps the
 score and words that it was found with. None comes as a `MATCH` line or changes what `STATUS` shows.
 If you lose a look back's reply, send `FINDS`, and `READ` those that you haven't seen.
+
+A corrected text takes the old one's place in `READ`, in the `MATCH` line of a delivery that was
+waiting, in look backs, in rarity, and in what `PUBLISH` counts as a repeat. Marks on the article
+teach its corrected words, including those that were made earlier. Deliveries and finds keep their
+other fields, so they may name a word that's no longer in the text. A correction is offered to no
+subscriber, but a look back can find it.
 
 [src/rejection.stet](src/rejection.stet) explains each `ERR` word but two: `down` means that the
 store failed and nothing changed, and `unsure` that the change may have been saved. Before the
@@ -114,12 +122,13 @@ saves, and the listener's for its sockets. They cover the calls that don't panic
    connection acts only for the reader whose token signed it in.
 2. **A mark can be taken back exactly.** A subscription starts from just its samples, and after
    every change its profile is the sum of those and of the articles that are marked. The same
-   samples and marks give every word the same weight, and every article the same score. `MARK` and
-   `UNMARK` change just the one mark, and no threshold. They work on a subscriber's finds and on any
-   delivery that they were sent, except that `MARK` may find the profile full. Neither it nor
-   `SUBSCRIBE` saves a profile that's over the quota. The quota's size, that `MARK` is accepted up
-   to it, and the upgrade of profiles that were saved before there were finds are only tested.
-   No other command touches a mark, except that `UNSUBSCRIBE` removes them all.
+   samples and marks give every word the same weight, and every article the same score. Both go by
+   the articles' present words, so they hold across corrections. `MARK` and `UNMARK` change just
+   the one mark, and no threshold. They work on a subscriber's finds and on any delivery that they
+   were sent, except that `MARK` may find the profile full. Neither it nor `SUBSCRIBE` saves a
+   profile that's over the quota. The quota's size, that `MARK` is accepted up to it, and the
+   upgrade of profiles that were saved before there were finds are only tested. No other command
+   sets or removes a mark, except that `UNSUBSCRIBE` removes them all.
 3. **Every saved delivery met its reader's threshold** as the article was published.
 4. **Nothing is sent twice.** No article is twice among a reader's deliveries and finds. For finds,
    that's checked as they're saved. Deliveries are saved as sent before they're written to the
@@ -127,9 +136,10 @@ saves, and the listener's for its sockets. They cover the calls that don't panic
    client through races, crashes and power failures is only tested.
 5. **No match is lost.** A new article gets `OK` only once it's saved, along with a delivery for
    exactly those subscribers whose own score meets their own threshold. A repeat changes nothing.
-   Deliveries and articles are never changed or removed. Only sending counts a delivery as sent, so
-   `FOLLOW` skips none, and all that are counted are then written unless the save reports a failure
-   or the connection or the server ends. That a follower is woken for them is only tested.
+   Deliveries are never changed or removed, and articles are never removed. Only sending counts a
+   delivery as sent, so `FOLLOW` skips none, and all that are counted are then written unless the
+   save reports a failure or the connection or the server ends. That a follower is woken for them is
+   only tested.
 6. **Thresholds steer.** Each new article moves and saves every subscriber's threshold by the rule
    above, and nothing else moves one while its subscription lasts. Over any run of articles with the
    same `wanted`, the reader gets that many in each 1,000, plus one for each 0.005 that the
@@ -146,19 +156,26 @@ saves, and the listener's for its sockets. They cover the calls that don't panic
    delivery. Rule 7 defines the results by the archive and that reader's own profile, deliveries and
    finds, and nothing that another reader does changes those. Comparing a reader's finds in two
    whole histories, with and without the others, is only tested.
+9. **Rarity follows the present texts.** After every change, each word's count is the number of
+   articles that have it now. Publishing a text and correcting it leaves the same counts, and the
+   same number of articles, as publishing the corrected text would.
+10. **A correction changes only its article, the words' counts and the profiles that have marked
+    it,** and so no delivery, find or threshold. It gets `OK` only once it's saved. A repeat, or a
+    reference that was never published, changes nothing, and any other text replaces the old one.
 
 A score is proved to follow its formula, given the weights of the words, and each article is proved
 to be counted once for each of its words. Splitting a text into words, their weights and rarity, and
 which words are shown are only tested, and the scores are also compared with a separate model.
 
 Every save is also checked as it's made: that a delivery met its threshold and is of a new article,
-that deliveries, finds and articles stay as they are, and that a reader's counts don't go back. The
-rest of what's proved of saved data is by induction from an empty store, and isn't checked at run
-time.
+that deliveries and finds stay as they are, that no article is removed, that a correction makes no
+delivery and moves no threshold, and that a reader's counts don't go back. The rest of what's proved
+of saved data is by induction from an empty store, and isn't checked at run time.
 
 Parsing requests, the wording of replies, `ERR down` and `ERR unsure`, the timeouts and the other
 limits are only tested. test/run.py runs the built server with 500 followers, the largest texts and
-profile, a backlog of 2,500 deliveries, an archive of 20,000 articles, and an older build's data.
+profile, a backlog of 2,500 deliveries, an archive of 20,000 articles, a correction that rewrites 40
+large profiles, and an older build's data.
 
 On four cores, publishing a 200-word article took 3 ms with 12 subscribers and 20 ms with 1,000.
 Profiles are in memory. Articles, word counts, deliveries and finds are on disk, and are kept for good.
@@ -176,11 +193,23 @@ system's cache. A publisher and another reader sent requests throughout.
 A prefix that covered 400 of them took 0.1 to 0.3 s. Look backs share one core, so in the first
 archive eight readers' at once took 6 s, and sixty took 49 s, while no `PUBLISH` took over 0.14 s.
 
+A correction looks through every reader's marks, and rewrites each profile that has one on its
+article. That's all one change, so other writes wait for it.
+
+| 500 readers, each with | `CORRECT` | Server's peak memory, before and after |
+|-|-|-|
+| 200 marks, on articles of 200 words | 0.1 to 0.4 s | about 1 GB |
+| A profile of 20,000 words, and a mark on this article of 20,000 | 2.5 s | 0.8 and 2.8 GB |
+| A profile of 160,000 words, and the same mark | 16 s | 5.7 and 14 GB |
+
+If there isn't the memory for that, the publisher's connection is closed and nothing changes.
+
 ## The source
 - **terms**, **profile**, **pace** and **mailbox** have the rules for words, profiles, thresholds and
   the numbering of deliveries. **state** has the tables, and each change to them.
 - **looking_back** is the part of state that searches the archive and saves finds. **finds** ranks
   them, **label** names a delivery or a find, and **turns** allows a reader one look back at a time.
+- **correcting** is the part of state that replaces an article's text.
 - **talk** signs a connection in, and **publisher**, **reader** and **following** serve it.
   **protocol** parses requests, **commands** carries out a reader's, and **replies** words the
   answers.
