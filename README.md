@@ -112,71 +112,75 @@ subject's deliveries from 22 to none. A reader has one subscription, so get a to
 each article that isn't delivered lowers it by 0.005. Watch `STATUS`, and then put `WANT` back.
 
 ## What's proved, and what's tested
-The numbers are those of the rules in NOTES.md. The proofs take the store's word for its tables and
-saves, and the listener's for its sockets. They cover the calls that don't panic.
+These rules are proved, except where they say otherwise. They're numbered as in NOTES.md, and the
+gaps that they share are listed after them.
 
-1. **Readers are independent.** In any history, a reader gets the same profile, replies, refusals
-   and deliveries as if no other reader had done anything. That covers the commands in
-   src/independence.stet and src/commands.stet, and leaves out timing and failures of the store,
-   which all readers share. It takes a search's results as given, and rule 8 covers those. A
-   connection acts only for the reader whose token signed it in.
-2. **A mark can be taken back exactly.** A subscription starts from just its samples, and after
-   every change its profile is the sum of those and of the articles that are marked. The same
-   samples and marks give every word the same weight, and every article the same score. Both go by
-   the articles' present words, so they hold across corrections. `MARK` and `UNMARK` change just
-   the one mark, and no threshold. They work on a subscriber's finds and on any delivery that they
-   were sent, except that `MARK` may find the profile full. Neither it nor `SUBSCRIBE` saves a
-   profile that's over the quota. The quota's size, that `MARK` is accepted up to it, and the
-   upgrade of profiles that were saved before there were finds are only tested. No other command
-   sets or removes a mark, except that `UNSUBSCRIBE` removes them all.
-3. **Every saved delivery met its reader's threshold** as the article was published.
-4. **Nothing is sent twice.** No article is twice among a reader's deliveries and finds. For finds,
-   that's checked as they're saved. Deliveries are saved as sent before they're written to the
-   connection, each once and in order, and the count of those sent never goes back. What reaches the
-   client through races, crashes and power failures is only tested.
-5. **No match is lost.** A new article gets `OK` only once it's saved, along with a delivery for
-   exactly those subscribers whose own score meets their own threshold. A repeat changes nothing.
-   Deliveries are never changed or removed, and articles are never removed. Only sending counts a
-   delivery as sent, so `FOLLOW` skips none, and all that are counted are then written unless the
-   save reports a failure or the connection or the server ends. That a follower is woken for them is
-   only tested.
-6. **Thresholds steer.** Each new article moves and saves every subscriber's threshold by the rule
-   above, and nothing else moves one while its subscription lasts. Over any run of articles with the
-   same `wanted`, the reader gets that many in each 1,000, plus one for each 0.005 that the
-   threshold rose or less one for each that it fell. If it ever reached its floor, that's only an
-   upper limit. It never climbs 0.005 past the best score, so the excess is bounded, but that can be
-   nearly 200 deliveries, and a short run may be far from the wanted number.
-7. **A search gives exactly the best.** Each result has the prefix, scores at least 0.02 by the
-   reader's profile and the archive's counts, and is new to the reader. They're in order, and such
-   an article is left out only if `count` others come before it. Saving gives them the reader's next
-   numbers in that order, in one change, which comes before the `OK`. Finds are never changed or
-   removed. Taking the snapshot that's searched, handing back its results, and refusing a second
-   look back while one runs are only tested.
-8. **Looking back changes only its reader's finds,** and so no threshold, profile, rarity or
-   delivery. Rule 7 defines the results by the archive and that reader's own profile, deliveries and
-   finds, and nothing that another reader does changes those. Comparing a reader's finds in two
-   whole histories, with and without the others, is only tested.
-9. **Rarity follows the present texts.** After every change, each word's count is the number of
-   articles that have it now. Publishing a text and correcting it leaves the same counts, and the
-   same number of articles, as publishing the corrected text would.
-10. **A correction changes only its article, the words' counts and the profiles that have marked
-    it,** and so no delivery, find or threshold. It gets `OK` only once it's saved. A repeat, or a
-    reference that was never published, changes nothing, and any other text replaces the old one.
+1. **Readers are independent.** Your profile, deliveries and replies are what they'd be if no other
+   reader had done anything. Rule 8 covers look backs. A connection acts only for the reader whose
+   token signed it in.
+2. **A mark can be taken back exactly.** Your profile is always what your samples and present marks
+   give, using the corrected text of any article that was corrected.
+   - `MARK` and `UNMARK` change just the one mark. `UNSUBSCRIBE` removes all of your marks, and no
+     other command sets or removes one.
+   - A subscriber can mark or unmark any find, and any delivery that they were sent, except that
+     `MARK` may get `ERR full`.
+   - `MARK` and `SUBSCRIBE` never save a profile that's over the quota, though a correction can. The
+     quota's size, and that `MARK` is accepted up to it, are only tested.
+3. **Every delivery met your threshold** when its article was published. After a correction, its
+   text may no longer do so.
+4. **Nothing is sent twice.** No reference is twice among your deliveries and finds. For finds,
+   that's checked each time that they're saved. Deliveries go out in order, and each is saved as
+   sent before it goes. What reaches you through reconnects, crashes and power failures is only
+   tested.
+5. **No match is lost.** A new article gets `OK` only once it's saved, with a delivery for exactly
+   those subscribers whose threshold it met. Publishing it again changes nothing. Deliveries are
+   never changed or removed, and articles are never removed.
+   - `FOLLOW` skips no waiting delivery. That it wakes up for a new one is only tested.
+   - If the connection, the server or a save fails, a delivery may count as sent without arriving.
+     You can still `READ` it.
+6. **Thresholds steer toward the number that you want.** Each new article moves your threshold as
+   described above, and nothing else moves it while you're subscribed. While `wanted` stays the
+   same, you get that many in each 1,000 articles, plus one for each 0.005 that your threshold has
+   risen, or less one for each 0.005 that it has fallen. So a short run can bring nearly 200 too
+   many, or far too few. Once the threshold has touched 0.02, you may get fewer still.
+7. **A look back gives exactly the best,** in order, among the articles that have the prefix, score
+   at least 0.02 and are new to you. They're saved as your next finds, all together, before the `OK`.
+   Finds are never changed or removed. The searching and the saving are each proved. These are only
+   tested: that the search sees the archive and your profile as they were when you asked, that its
+   results are the ones handed on for saving, and that a second look back gets `ERR busy`.
+8. **Looking back changes only your finds,** and so no threshold, profile, rarity or delivery. No
+   other reader can change anything that your search goes by. That your finds come out the same
+   over a whole history, with or without the other readers, is only tested.
+9. **Rarity follows the present texts.** Each word's count is always the number of articles that
+   have it now. So the counts after a correction are what publishing the corrected text would have
+   given. Turning a count into a rarity is only tested.
+10. **A correction makes no delivery and moves no threshold.** It changes only its article, the
+    words' counts, and the profiles that have marked it, and gets `OK` only once it's saved. It
+    changes nothing if the reference was never published, or if the article has that text now. Any
+    other text replaces the present one, even if it's a late retry of an earlier correction.
 
-A score is proved to follow its formula, given the weights of the words, and each article is proved
-to be counted once for each of its words. Splitting a text into words, their weights and rarity, and
-which words are shown are only tested, and the scores are also compared with a separate model.
+**What all of the proofs leave out**
+- **Words.** A score is proved to follow its formula, given the words' weights. Splitting a text into
+  words, weighing them, and choosing which to show are only tested. Tests also compare the scores
+  with a separate model.
+- **The protocol.** Parsing requests, wording replies, `ERR down`, `ERR unsure`, timeouts and size
+  limits are only tested.
+- **Time and memory.** All readers share these, so a few with very large profiles can slow the rest
+  down. A request that runs out of memory, or meets an internal error, gets no reply, and its
+  connection is closed.
+- **Saved data.** The proofs trust Stet's libraries for storage and sockets, and assume that this
+  version wrote all of the data and that none was damaged. Opening an older build's data is only
+  tested.
 
-Every save is also checked as it's made: that a delivery met its threshold and is of a new article,
-that deliveries and finds stay as they are, that no article is removed, that a correction makes no
-delivery and moves no threshold, and that a reader's counts don't go back. The rest of what's proved
-of saved data is by induction from an empty store, and isn't checked at run time.
+As a safeguard, the server also checks each save. A delivery has to meet its threshold and be of a
+new article, and a correction can't make a delivery or move a threshold. No delivery or find may be
+changed, no article removed, and no reader's `matched` or `sent` lowered.
 
-Parsing requests, the wording of replies, `ERR down` and `ERR unsure`, the timeouts and the other
-limits are only tested. test/run.py runs the built server with 500 followers, the largest texts and
-profile, a backlog of 2,500 deliveries, an archive of 20,000 articles, a correction that rewrites 40
-large profiles, and an older build's data.
+test/run.py runs the built server with 500 followers, the largest texts and profile, a backlog of
+2,500 deliveries, an archive of 20,000 articles, a correction that rewrites 40 large profiles, and an
+older build's data.
 
+## Speed and memory
 On four cores, publishing a 200-word article took 3 ms with 12 subscribers and 20 ms with 1,000.
 Profiles are in memory. Articles, word counts, deliveries and finds are on disk, and are kept for good.
 
