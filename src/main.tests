@@ -10,7 +10,7 @@ fn token_of(name: Str) -> Text { "{name}-0123456789abcdef" }
 
 fn with_server(scenario: fn()) {
   publishers = "PUBLISHERS=press:{token_of("press")}"
-  readers = "READERS=ann:{token_of("ann")},bo:{token_of("bo")}"
+  readers = "READERS=ann:{token_of("ann")},bo:{token_of("bo")},cy:{token_of("cy")}"
   scenarios.run(main, settings: ["--listen", "127.0.0.1:8090", publishers, readers], scenario)
 }
 
@@ -882,6 +882,46 @@ test "whatever fails, a correction's text, counts and marks are saved together o
     word = if retry == "OK repeat" { "smoke" } else { "srnoke" }
     expect saved == "OK f1 a 0.707100 - fire Fire, {word}\nOK fire=0.246 {word}=0.102"
     expect send("later", "UNMARK f1\nPROFILE") == "OK\nOK fire=0.288"
+  })
+}
+
+// ## Scraps
+
+test "an article of filler words alone is neither delivered nor found, until it's corrected" {
+  with_server(() => {
+    sample = "Cholera has broken out near the docks"
+    story = "Cholera and miasma: the pestilence spreads from the docks"
+    sign_in_publisher("press")
+    expect send("press", "PUBLISH 1849/1 The price of wheat rose again at the market") == "OK new"
+
+    // Scraps aren't delivered, but they count toward rarity and lower the threshold
+    subscribe("ann", sample)
+    expect send("ann", "FOLLOW") == "OK 0"
+    for issue in ["1849/2 The", "1849/3 of the", "1849/4 {story}"] {
+      expect send("press", "PUBLISH {issue}") == "OK new"
+    }
+
+    expect receive("ann") == "MATCH 1 1849/4 0.339807 0.099900 cholera,docks,the {story}"
+    expect send("ann", "STATUS") == "OK wanted=10 threshold=0.104850 matched=1 sent=1"
+
+    // Nor found
+    subscribe("bo", sample)
+    expect send("bo", "LOOKBACK 10") == "OK f1"
+    expect_find("bo", "f1", "1849/4", 0.339807)
+
+    // The present text decides
+    expect send("press", "CORRECT 1849/2 The cholera") == "OK corrected"
+    expect send("bo", "LOOKBACK 10") == "OK f2"
+    expect send("bo", "READ f2") == "OK f2 1849/2 0.383600 - cholera,the The cholera"
+    expect send("bo", "MARK f2 useful") == "OK"
+    expect send("press", "CORRECT 1849/2 The") == "OK corrected"
+    expect send("bo", "MARKS\nREAD f2") == "OK f2=useful\nOK f2 1849/2 0.383600 - cholera,the The"
+    expect send("bo", "UNMARK f2") == "OK"
+    expect send("bo", "PROFILE") == send("ann", "PROFILE")
+
+    subscribe("cy", sample)
+    expect send("cy", "LOOKBACK 10") == "OK f1"
+    expect_find("cy", "f1", "1849/4", 0.339807)
   })
 }
 
