@@ -63,6 +63,8 @@ pub fn State.search(self, reader: Reader, search: Search) -> List<Find> {
     fails Rejection.unsubscribed
   }
 
+  claim if succeeds { every find in result { not @is_scrap(find.article) } }
+
   profile = @profile(reader)
   had = @articles_had(reader)
   articles = @articles.size()

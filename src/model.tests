@@ -15,13 +15,15 @@ const texts = [
   "wheat at the mill and the market and the docks",
   "cholera",
   "the mayor opened a new school in the town hall today",
+  "the",
+  "and at the",
 ]
 
 // The broker rounds each weight down to a ten-thousandth, twice.
 const rounding = 0.001
 
 type Person = ann | bo
-type TextIndex = Int where 0 <= it < 6
+type TextIndex = Int where 0 <= it < 8
 type Place = Int where 1 <= it <= 16
 type Few = Int where 1 <= it <= 4
 type Kind = delivery | find
@@ -53,12 +55,14 @@ data ModelReader {
 // The present text under each reference.
 type Published = Map<Text, Text>
 
+fn is_filler(word: Str) -> Bool { word is "the" | "at" | "in" | "and" | "a" }
+
 fn cosine(clipping: Str, article: Str, published: Published) -> F64 {
   var product = 0.0, clipping_squares = 0.0, article_squares = 0.0
   for word in Set.of("{clipping} {article}".words().map(each_word => "{each_word}")) {
     with_word = published.count((_, text) => text.words().has(word))
     rarity = (F64(published.size + 1) / (F64(with_word) + 0.5)).ln()
-    discount = if word is "the" | "at" | "in" | "and" | "a" { 0.1 } else { 1.0 }
+    discount = if is_filler(word) { 0.1 } else { 1.0 }
     in_clipping = strength(word, clipping)
     in_article = strength(word, article) * rarity * discount
     product += in_clipping * in_article
@@ -88,6 +92,8 @@ fn ModelReader.marked(self, wanted: Verdict, published: Published) -> List<Text>
 }
 
 fn ModelReader.score(self, article: Str, published: Published) -> F64 {
+  if article.words().all(word => is_filler(word)) { return 0.0 }
+
   liked = @samples + @marked(:useful, published)
   disliked = @marked(:useless, published)
   liked.sum(text => cosine(text, article, published)) / F64(liked.size)

@@ -120,6 +120,13 @@ pub State is saved_state.Stored {
       }
     }
 
+    // Nobody is matched with a scrap, whatever their profile and threshold.
+    proved require every key: (Reader, Number) {
+      if after.deliveries.row(key) is some(delivery) and before.deliveries.row(key) is none {
+        not after.is_scrap(delivery.article)
+      }
+    }
+
     proved require if before.has_true_counts() { after.has_true_counts() }
     proved require if before.is_valid() { after.is_valid() }
   }
@@ -172,6 +179,10 @@ spec fn State.has_true_counts(self) -> Bool {
   every word: Text {
     @exact_count(word) == @articles.sum(saved => one_if(saved.terms.has(word)))
   }
+}
+
+spec fn State.is_scrap(self, reference: Reference) -> Bool {
+  @articles.row(reference) is some(saved) and terms.is_scrap(saved.terms)
 }
 
 pub proof fn new_state_is_valid() {

@@ -43,6 +43,9 @@ pub fn of(text: Str) -> Terms {
   scaled_to_unit(counts.map((word, count) => (word, 1.0 + F64(count).ln())))
 }
 
+// A scrap, such as "of the", has only filler words, so it isn't about anything.
+pub spec fn is_scrap(terms: Terms) -> Bool { every word, _ in terms { filler_words.has(word) } }
+
 // Multiplies each weight by its word's rarity. There's a count for each word, in the same order.
 pub fn weighted_by_rarity(terms: Terms, articles_with_word: [Int], articles: Int) -> Terms {
   require articles_with_word.size == terms.size
