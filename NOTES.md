@@ -18,6 +18,7 @@
 9. After a correction, every word is exactly as rare as if the article had been published with that
    text.
 10. A correction never makes a delivery or moves a threshold.
+11. An article with only filler words is never matched to me or found for me.
 
 ## Other rules
 - A reader wants a number of deliveries for each 1,000 articles published, and not for each day,

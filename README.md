@@ -99,6 +99,10 @@ another connection), `idle`, `long` (a line was too long), `busy`, `down` or `sh
 - The score is the article's average cosine similarity to the reader's samples and useful
   articles, less a penalty. That's the sum of its similarities to the useless ones, divided by
   twice their number, or by the number of samples and useful ones if that's more.
+- An article whose words are all filler words, such as "of the", scores 0, so it's neither delivered
+  nor found. It still counts toward rarity and lowers thresholds. One other word is enough to be
+  scored, even if it's a scanner's noise. The present text decides, so a correction can change that,
+  but earlier deliveries, finds and marks stay.
 - An article is delivered if its score is at least the threshold, which starts at 0.1. Each delivery
   raises that by 0.005, and each article lowers it by 0.005 × wanted / 1000, down to 0.02 at least.
 
@@ -158,6 +162,8 @@ gaps that they share are listed after them.
     words' counts, and the profiles that have marked it, and gets `OK` only once it's saved. It
     changes nothing if the reference was never published, or if the article has that text now. Any
     other text replaces the present one, even if it's a late retry of an earlier correction.
+11. **An article with only filler words is never matched or found.** That goes by its saved words as
+    it's published, or as the look back begins. That one other word is enough is only tested.
 
 **What all of the proofs leave out**
 - **Words.** A score is proved to follow its formula, given the words' weights. Splitting a text into

@@ -50,6 +50,7 @@ spec fn State.score_now(self, reader: Reader, article: Reference) -> Int {
 }
 
 spec fn State.weighted_now(self, saved: Terms) -> Terms {
+  opaque
   counts = saved.keys().map(word => max(@exact_count(word), 1))
   terms.weighted_by_rarity(saved, counts, @articles.count_in(:all))
 }
@@ -63,7 +64,9 @@ pub fn State.search(self, reader: Reader, search: Search) -> List<Find> {
     fails Rejection.unsubscribed
   }
 
-  claim if succeeds { every find in result { not @is_scrap(find.article) } }
+  claim if succeeds {
+    every find in result { not @is_scrap(find.article) }
+  }
 
   profile = @profile(reader)
   had = @articles_had(reader)
@@ -75,6 +78,7 @@ pub fn State.search(self, reader: Reader, search: Search) -> List<Find> {
   for row in @articles.all().with_prefix(search.prefix) {
     invariant best.size <= search.count and finds.is_ranked(best)
     invariant every find in best { @is_true_find(reader, search, find) }
+    invariant every find in best { not @is_scrap(find.article) }
     invariant every find in best { not _rest.rows_left().has(find.article) }
     invariant every other: Reference {
       if @is_candidate(reader, search, other) and not _rest.rows_left().has(other) {
@@ -85,12 +89,18 @@ pub fn State.search(self, reader: Reader, search: Search) -> List<Find> {
 
     article = row.key()
     if had.has(article) { continue }
-    weighted = row.read(saved => @weigh_saved(saved.terms, repeated, articles))
+    prove article.starts_with(search.prefix)
+    weighted = row.read(saved => {
+      prove identical(@articles.row(article), some(saved))
+      @weigh_saved(saved.terms, repeated, articles)
+    })
+
+    prove if @is_scrap(article) { weighted.is_empty() }
     prove @articles.row(article) is some(stored)
       and identical(weighted, @weighted_now(stored.terms))
     score = profile.score(weighted)
+    prove if @is_scrap(article) { score == 0 }
     prove score == @score_now(reader, article)
-    prove article.starts_with(search.prefix)
     prove @is_candidate(reader, search, article) == (score >= finds.min_score)
     if score >= finds.min_score and finds.has_place(best, search.count, article, score) {
       words = profile.strongest_words(weighted, words_per_delivery)
@@ -174,6 +184,7 @@ fn State.weigh_saved(self, saved: Terms, repeated: RepeatedWords?, articles: Int
   proved require articles == @articles.count_in(:all)
   proved require if repeated is some(known) { @repeats_just(known) }
   claim identical(result, @weighted_now(saved))
+  claim if terms.is_scrap(saved) { result.is_empty() }
 
   terms.weighted_by_rarity(saved, @saved_counts(saved.keys(), repeated), articles)
 }

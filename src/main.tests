@@ -912,10 +912,10 @@ test "an article of filler words alone is neither delivered nor found, until it'
     // The present text decides
     expect send("press", "CORRECT 1849/2 The cholera") == "OK corrected"
     expect send("bo", "LOOKBACK 10") == "OK f2"
-    expect send("bo", "READ f2") == "OK f2 1849/2 0.383600 - cholera,the The cholera"
+    expect send("bo", "READ f2") == "OK f2 1849/2 0.383530 - cholera,the The cholera"
     expect send("bo", "MARK f2 useful") == "OK"
     expect send("press", "CORRECT 1849/2 The") == "OK corrected"
-    expect send("bo", "MARKS\nREAD f2") == "OK f2=useful\nOK f2 1849/2 0.383600 - cholera,the The"
+    expect send("bo", "MARKS\nREAD f2") == "OK f2=useful\nOK f2 1849/2 0.383530 - cholera,the The"
     expect send("bo", "UNMARK f2") == "OK"
     expect send("bo", "PROFILE") == send("ann", "PROFILE")
 

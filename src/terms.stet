@@ -44,11 +44,18 @@ pub fn of(text: Str) -> Terms {
 }
 
 // A scrap, such as "of the", has only filler words, so it isn't about anything.
-pub spec fn is_scrap(terms: Terms) -> Bool { every word, _ in terms { filler_words.has(word) } }
+pub spec fn is_scrap(terms: Terms) -> Bool {
+  every word, _ in terms { filler_words.has(word) }
+}
 
 // Multiplies each weight by its word's rarity. There's a count for each word, in the same order.
+// A scrap is left with no words, so it scores 0.
 pub fn weighted_by_rarity(terms: Terms, articles_with_word: [Int], articles: Int) -> Terms {
   require articles_with_word.size == terms.size
+  claim if is_scrap(terms) { result.is_empty() }
+
+  // With no other word to outweigh them, scaling would undo the filler words' discount.
+  if terms.all((word, _) => filler_words.has(word)) { return Terms() }
 
   var strengths = List<(Text, F64)>()
   for word, weight in terms {

@@ -82,6 +82,16 @@ test "a rare word outweighs a common one" {
   expect weighted == Terms.of_pairs([("town", 39), ("cholera", 9_999)])
 }
 
+test "filler words weigh nothing alone, but one other word is enough, however common" {
+  for word in filler_words {
+    expect weighted_by_rarity(of("{word.upper_ascii()}."), [1], 1_000).is_empty()
+    expect weighted_by_rarity(of("{word} town"), [1, 1_000_000], 1_000_000).has(word)
+  }
+
+  expect weighted_by_rarity(of(filler_words.keys().join(" ")), filler_words.map(_ => 1), 9)
+    .is_empty()
+}
+
 test "even a word that's in every article has some rarity" {
   articles = each(0, 1, 2, 1_000_000_000)
   expect rarity(each("the", "town"), articles, articles) > 0.0
