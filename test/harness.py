@@ -18,13 +18,15 @@ def token_of(name):
 
 
 @contextlib.contextmanager
-def running_server(data):
-    tokens = {
+def running_server(data, memory=None):
+    settings = {
         "PUBLISHERS": f"press:{token_of('press')}",
         "READERS": ",".join(f"{name}:{token_of(name)}" for name in CROWD + ["ann", "bo"]),
     }
+    if memory:
+        settings["STET_MEMORY"] = memory
     command = [os.environ["PROGRAM"], "--listen", f"127.0.0.1:{PORT}", "--data", data]
-    server = subprocess.Popen(command, env=os.environ | tokens, stdout=subprocess.PIPE)
+    server = subprocess.Popen(command, env=os.environ | settings, stdout=subprocess.PIPE)
     try:
         assert server.stdout.readline().startswith(b"listening")
         yield server
