@@ -173,7 +173,8 @@ gaps that they share are listed after them.
   limits are only tested.
 - **Time and memory.** All readers share these, so a few with very large profiles can slow the rest
   down. A request that runs out of memory, or meets an internal error, gets no reply, and its
-  connection is closed.
+  connection is closed. A look back first tries again with fewer words' counts in memory. That's only
+  tested, though it's proved that the number it holds makes no difference to which are the best.
 - **Saved data.** The proofs trust Stet's libraries for storage and sockets, and assume that this
   version wrote all of the data and that none was damaged. Opening an older build's data is only
   tested.
@@ -184,7 +185,7 @@ changed, no article removed, and no reader's `matched` or `sent` lowered.
 
 test/run.py runs the built server with 500 followers, the largest texts and profile, a backlog of
 2,500 deliveries, an archive of 20,000 articles, a correction that rewrites 40 large profiles, and an
-older build's data.
+older build's data. test/tight_memory.py looks back under several memory limits.
 
 ## Speed and memory
 On four cores, publishing a 200-word article took 3 ms with 12 subscribers and 20 ms with 1,000.
@@ -202,6 +203,12 @@ system's cache. A publisher and another reader sent requests throughout.
 
 A prefix that covered 400 of them took 0.1 to 0.3 s. Look backs share one core, so in the first
 archive eight readers' at once took 6 s, and sixty took 49 s, while no `PUBLISH` took over 0.14 s.
+
+A look back holds up to 2 million repeated words' counts in memory. If it runs out, the log says that
+a task was stopped, and it starts again with half as many and reads the rest from disk. The finds are
+the same. With `STET_MEMORY=256M`, 2 million words that were each used twice took 3 s if the articles
+came in identical pairs, and 6 to 8 s if the words were scattered. With less memory, or several such
+look backs at once, it can take over 10 s.
 
 A correction looks through every reader's marks, and rewrites each profile that has one on its
 article. That's all one change, so other writes wait for it.

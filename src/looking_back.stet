@@ -8,13 +8,13 @@ import ./finds { Search }
 // covers more than one article in this many.
 const broad_search_ratio = 20
 
-// A search holds no more counts than this in memory, and looks each one up if there are more. It's
-// the most words that 20,000 articles of 200 words can repeat.
-const max_repeated_words = 2_000_000
+// The most counts that a search holds in memory. It's the most words that 20,000 articles of 200
+// words can repeat.
+pub const max_held = 2_000_000
 
-// The count of every word that's in more than one article. That leaves out most of a scanner's
-// noise.
-type RepeatedWords = Map<Text, Int>
+// The counts of words that are in more than one article. That leaves out most of a scanner's noise.
+// Unless it has them all, a word that isn't here has to be looked up.
+data RepeatedWords { counts: Map<Text, Int> = Map(), has_all: Bool = false }
 
 // Whether they're in order, and no candidate that's left out would have had a place.
 spec fn State.are_best(self, reader: Reader, search: Search, best: [Find]) -> Bool {
@@ -56,8 +56,9 @@ spec fn State.weighted_now(self, saved: Terms) -> Terms {
 }
 
 // Returns them from the best down. It reads every article under the prefix, so call it on a
-// snapshot, and not in a change, which would hold up every other.
-pub fn State.search(self, reader: Reader, search: Search) -> List<Find> {
+// snapshot, and not in a change, which would hold up every other. It holds up to `held` words'
+// counts in memory, which changes only its speed.
+pub fn State.search(self, reader: Reader, search: Search, held: Size = max_held) -> List<Find> {
   claim if @is_subscribed(reader) {
     succeeds and @are_best(reader, search, result)
   } else {
@@ -72,7 +73,7 @@ pub fn State.search(self, reader: Reader, search: Search) -> List<Find> {
   had = @articles_had(reader)
   articles = @articles.size()
   is_broad = @articles.count_prefix(search.prefix) > articles / broad_search_ratio
-  repeated = if is_broad { @repeated_words(max_repeated_words) } else { none }
+  repeated = if is_broad { @repeated_words(held) } else { RepeatedWords {} }
 
   var best = List<Find>()
   for row in @articles.all().with_prefix(search.prefix) {
@@ -158,31 +159,40 @@ fn State.articles_had(self, reader: Reader) -> Set<Reference> {
   had
 }
 
-spec fn State.repeats_just(self, repeated: RepeatedWords) -> Bool {
-  every word: Text { (repeated.get(word) else 1) == max(@exact_count(word), 1) }
+spec fn State.agrees_with(self, repeated: RepeatedWords) -> Bool {
+  every word: Text {
+    match repeated.counts.get(word) {
+      some(count) => count == max(@exact_count(word), 1)
+      none => not repeated.has_all or @exact_count(word) <= 1
+    }
+  }
 }
 
-// Returns none if there are over `limit` of them.
-fn State.repeated_words(self, limit: Int) -> RepeatedWords? {
-  claim if result is some(known) { @repeats_just(known) }
+// Returns the first `limit` of them.
+fn State.repeated_words(self, limit: Size) -> RepeatedWords {
+  claim @agrees_with(result) and result.counts.size <= limit
 
-  var repeated = RepeatedWords()
+  var counts = Map<Text, Int>()
   for row in @articles_with_word.all() {
+    invariant counts.size <= limit
     invariant every word: Text {
-      (repeated.get(word) else 1)
-        == if _rest.rows_left().has(word) { 1 } else { max(@exact_count(word), 1) }
+      match counts.get(word) {
+        some(count) => count == max(@exact_count(word), 1)
+        none => _rest.rows_left().has(word) or @exact_count(word) <= 1
+      }
     }
 
-    if row.value() > 1 { repeated[row.key()] = row.value() }
-    if repeated.size > limit { return none }
+    if row.value() <= 1 { continue }
+    if counts.size == limit { return RepeatedWords { counts } }
+    counts[row.key()] = row.value()
   }
 
-  repeated
+  RepeatedWords { counts, has_all: true }
 }
 
-fn State.weigh_saved(self, saved: Terms, repeated: RepeatedWords?, articles: Int) -> Terms {
+fn State.weigh_saved(self, saved: Terms, repeated: RepeatedWords, articles: Int) -> Terms {
   proved require articles == @articles.count_in(:all)
-  proved require if repeated is some(known) { @repeats_just(known) }
+  proved require @agrees_with(repeated)
   claim identical(result, @weighted_now(saved))
   claim if terms.is_scrap(saved) { result.is_empty() }
 
@@ -190,14 +200,13 @@ fn State.weigh_saved(self, saved: Terms, repeated: RepeatedWords?, articles: Int
 }
 
 // A saved article has already been counted, so each of its words is in one article at least.
-fn State.saved_counts(self, words: [Text], repeated: RepeatedWords?) -> List<Int> {
-  proved require if repeated is some(known) { @repeats_just(known) }
+fn State.saved_counts(self, words: [Text], repeated: RepeatedWords) -> List<Int> {
+  proved require @agrees_with(repeated)
   claim result == words.map(word => max(@exact_count(word), 1))
 
-  match repeated {
-    some(known) => words.map(word => known.get(word) else 1)
-    none => words.map(word => max(@count_with(word), 1))
-  }
+  words.map(word => {
+    repeated.counts.get(word) else if repeated.has_all { 1 } else { max(@count_with(word), 1) }
+  })
 }
 
 // ## Finds

@@ -1,4 +1,5 @@
 // The session of a reader who has signed in.
+import tasks
 import server/listener
 import server/rules
 import server/saved_state
@@ -112,7 +113,7 @@ fn Session.follow(edit self) -> Text {
 }
 
 fn look_back(reader: Reader, search: Search) -> Text {
-  claim before State.search(_, who, asked) { who == reader and asked == search }
+  claim before State.search(_, who, asked, _) { who == reader and asked == search }
   claim before State.add_finds(_, who, saved) {
     who == reader and search_snapshot(reader, search) returned saved
   }
@@ -133,7 +134,20 @@ fn look_back(reader: Reader, search: Search) -> Text {
 // Others go on publishing while this runs. None of the snapshot's articles can be delivered
 // meanwhile, since that only happens as an article is published.
 fn search_snapshot(reader: Reader, search: Search) -> List<Find> {
-  store.read_state(database.state(), state => state.search(reader, search))
+  snapshot = database.state()
+
+  // How many counts fit in memory depends on the words' sizes and on what else is running. So a
+  // search that runs out starts again with half as many, and in the end with none.
+  var held: Size = state.max_held
+  loop {
+    return tasks.isolated(() => {
+      store.read_state(copy snapshot, saved => saved.search(reader, search, held))
+    }) catch tasks.StopReport(stop) {
+      if stop.reason is not :memory or held == 0 { panic("the search was stopped") }
+      held /= 2
+      continue
+    }
+  }
 }
 
 // Returns the reply once the change is on disk.

@@ -192,8 +192,12 @@ test "a narrow search gives the same scores as a broad one, which reads the coun
     expect state.search("ann", Search { count: 100, prefix: find.article }) == [find]
   }
 
-  expect state.repeated_words(22)?.size == 22
-  expect state.repeated_words(21) is none
+  // However few of the 22 repeated words' counts it holds, it looks up the rest.
+  for held in 0..=23 {
+    expect state.search("ann", Search { count: 100 }, held) == broad
+    repeated = state.repeated_words(held)
+    expect repeated.counts.size == min(held, 22) and repeated.has_all == (held >= 22)
+  }
 }
 
 test "a search finds a score of exactly 0.02, and nothing lower" {
