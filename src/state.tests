@@ -294,6 +294,20 @@ test "a correction may take a profile past its quota, and the mark can still be 
   state.mark("ann", :find(2), :useful)
 }
 
+test "a profile that's over its quota takes a repeated mark, or one that makes it no larger" {
+  var state = State {}
+  state.print("a", "Fire")
+  state.subscribe("ann", profile_with_words(249_998), 10)
+  _ = state.add_finds("ann", [Find { article: "a", score: 0, words: [] }])
+  state.mark("ann", :find(1), :useful)
+  state.fix("a", "Fire at the mill")
+
+  before = state.profile("ann")
+  expect state.mark("ann", :find(1), :useful) succeeds
+  expect state.profile("ann") == before
+  expect state.mark("ann", :find(1), :useless) succeeds
+}
+
 // ## Breaking each rule on purpose, which the commands never do
 
 // Returns whether the rules allow this edit, once Ann has found "older" and been matched with

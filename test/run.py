@@ -121,6 +121,34 @@ def check_largest_correction():
             reader.expect("PROFILE", unmarked)
 
 
+def check_profile_filled_by_correction():
+    *samples, proofread = densest_texts(13)
+    with running_server("filled"):
+        press, ann = Client("PUBLISHER", "press"), Client("READER", "ann")
+        for article in ["x cholera docks", "y cholera leith", "z wheat"]:
+            press.expect(f"PUBLISH {article}", "OK new")
+        ann.subscribe(["cholera"] + samples)
+        ann.expect("LOOKBACK 2", "OK f1 f2")
+        ann.expect("MARK f1 useful", "OK")
+        ann.expect("MARK f2 useful", "OK")
+        press.expect(f"CORRECT x {proofread}", "OK corrected")
+
+        profile = ann.ask("PROFILE")
+        with timed("repeat marks in a profile that's over its quota"):
+            ann.expect("MARK f2 useful", "OK")
+            ann.expect("MARK f1 useful", "OK")
+        ann.expect("MARKS", "OK f1=useful f2=useful")
+        ann.expect("PROFILE", profile)
+
+        with timed("change them, but only if that doesn't make it larger"):
+            ann.expect("MARK f2 useless", "ERR full")
+            ann.expect("MARK f1 useless", "OK")
+            ann.expect("UNMARK f2", "OK")
+            ann.expect("MARK f2 useful", "ERR full")
+            ann.expect("UNMARK f1", "OK")
+            ann.expect("MARK f2 useful", "OK")
+
+
 def check_long_backlog():
     # Each has a word of its own, so a mark on the wrong one shows in the profile. Each also names
     # one of ten towns, since a word that's in every article is too common to match on.
@@ -263,6 +291,7 @@ def check_correction_of_old_data():
 
 check_largest_inputs()
 check_largest_correction()
+check_profile_filled_by_correction()
 check_long_backlog()
 check_large_archive()
 check_data_from_before_finds()
