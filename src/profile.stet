@@ -140,6 +140,15 @@ pub fn Profile.is_within_quota(self) -> Bool {
   @liked.weights.size + @disliked.weights.size + @marks.size <= max_words_and_marks
 }
 
+// Whether it's both over the quota and larger than it was, by NOTES.md's way of counting.
+pub spec fn Profile.has_outgrown(self, was: Profile) -> Bool {
+  @exact_size() > 250_000 and @exact_size() > was.exact_size()
+}
+
+spec fn Profile.exact_size(self) -> Int {
+  @liked.weights.size + @disliked.weights.size + @marks.size
+}
+
 // ## What samples and marks give
 
 // The terms of each of a reader's deliveries and finds.

@@ -315,6 +315,15 @@ spec fn State.has_set_mark(self, was: State, reader: Reader, label: Label, mark:
     }
 }
 
+spec fn State.would_outgrow(self, reader: Reader, label: Label, verdict: Verdict) -> Bool {
+  was = @profiles.row(reader) else return false
+  reference = @reference_of(reader, label) else return false
+  article = @articles.row(reference) else return false
+  var marked = copy was
+  marked.mark(label, article.terms, verdict)
+  marked.has_outgrown(was)
+}
+
 pub fn State.mark(edit self, reader: Reader, label: Label, verdict: Verdict) {
   claim @changed_only_subscription(old self, reader)
   claim identical(@paces, old @paces)
@@ -322,6 +331,13 @@ pub fn State.mark(edit self, reader: Reader, label: Label, verdict: Verdict) {
   claim if succeeds { @has_set_mark(old self, reader, label, verdict) }
   claim if succeeds {
     @profiles.row(reader) is some(marked) and marked.is_within_quota()
+  }
+
+  claim if fails Rejection.full { (old self).would_outgrow(reader, label, verdict) }
+
+  // It's always safe to retry.
+  claim if (old self).can_mark(reader, label) and (old self).mark_on(reader, label) == verdict {
+    succeeds and identical(self, old self)
   }
 
   var profile = @profile(reader)
