@@ -19,6 +19,7 @@
    text.
 10. A correction never makes a delivery or moves a threshold.
 11. An article with only filler words is never matched to me or found for me.
+12. Repeating a mark that I have always gets `OK`, and changes nothing.
 
 ## Other rules
 - A reader wants a number of deliveries for each 1,000 articles published, and not for each day,
@@ -59,8 +60,9 @@
 - A reader gets fewer deliveries than they want if too few articles score 0.02. `WANT` keeps the
   threshold where it is, and changes only how it moves from then on.
 - A profile holds up to 250,000 words and marks in all, where a word that's both liked and disliked
-  counts twice. Past that, `SUBSCRIBE` and `MARK` get `ERR full`, which `UNMARK` never does. Nor
-  does `CORRECT`, which may take a profile past it, so that no reader can block a correction.
+  counts twice. Past that, `SUBSCRIBE` gets `ERR full`, and so does a `MARK` that would make the
+  profile larger. `UNMARK` never does. Nor does `CORRECT`, which may take a profile past it, so that
+  no reader can block a correction.
 - A connection's samples are dropped when it closes, or when `SUBSCRIBE` succeeds. To change the
   samples of a subscription, end it and start another.
 - Deliveries outlast `UNSUBSCRIBE`. Those that were waiting are still sent, the numbers carry on,

@@ -58,7 +58,7 @@ A request is one line of UTF-8, and gets one line in reply, `OK …` or `ERR wor
 | `LOOKBACK count`, `LOOKBACK count prefix` | Finds the `count` best articles that the reader hasn't had, from 1 to 100, among the references that begin with `prefix`. `OK f4 f5` names the new finds, best first, and a plain `OK` means that there are none. |
 | `FINDS` | `OK n`, where the reader has n finds. It needs no subscription. |
 | `READ label` | Shows a delivery that was sent, such as `4`, or a find, such as `f4`, as `OK` and the fields of a `MATCH` line. A find's threshold is `-`. |
-| `MARK label useful`, `MARK label useless` | Marks a find or a delivery that was sent, replacing any mark on it. |
+| `MARK label useful`, `MARK label useless` | Marks a find or a delivery that was sent, replacing any mark on it. Repeating a mark that the reader has gets `OK`, and changes nothing. |
 | `UNMARK label` | Takes back its mark, if it has one. |
 | `MARKS` | `OK 1=useful 3=useless f2=useful …` |
 | `PROFILE` | The 20 words that weigh most, with their rarity counted: `OK cholera=0.445 …` |
@@ -86,6 +86,10 @@ waiting, in look backs, in rarity, and in what `PUBLISH` counts as a repeat. Mar
 teach its corrected words, including those that were made earlier. Deliveries and finds keep their
 other fields, so they may name a word that's no longer in the text. A correction is offered to no
 subscriber, but a look back can find it.
+
+A profile has a quota of 250,000 words and marks. `MARK` gets `ERR full` only if it would leave the
+profile both over that and larger than it was. Correcting a marked article can fill a profile, or
+take it past the quota, without its reader doing anything. Taking marks back makes room.
 
 [src/rejection.stet](src/rejection.stet) explains each `ERR` word but two: `down` means that the
 store failed and nothing changed, and `unsure` that the change may have been saved. Before the
@@ -127,9 +131,9 @@ gaps that they share are listed after them.
    - `MARK` and `UNMARK` change just the one mark. `UNSUBSCRIBE` removes all of your marks, and no
      other command sets or removes one.
    - A subscriber can mark or unmark any find, and any delivery that they were sent, except that
-     `MARK` may get `ERR full`.
-   - `MARK` and `SUBSCRIBE` never save a profile that's over the quota, though a correction can. The
-     quota's size, and that `MARK` is accepted up to it, are only tested.
+     `MARK` gets `ERR full` if it would leave the profile both over the quota and larger than it was.
+   - `SUBSCRIBE` never saves a profile that's over the quota, though a correction can. The exact size
+     at which `SUBSCRIBE` refuses is only tested.
 3. **Every delivery met your threshold** when its article was published. After a correction, its
    text may no longer do so.
 4. **Nothing is sent twice.** No reference is twice among your deliveries and finds. For finds,
@@ -164,6 +168,7 @@ gaps that they share are listed after them.
     other text replaces the present one, even if it's a late retry of an earlier correction.
 11. **An article with only filler words is never matched or found.** That goes by its saved words as
     it's published, or as the look back begins. That one other word is enough is only tested.
+12. **Repeating a mark that you have is never refused, and changes nothing.**
 
 **What all of the proofs leave out**
 - **Words.** A score is proved to follow its formula, given the words' weights. Splitting a text into

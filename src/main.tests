@@ -471,6 +471,17 @@ test "a mark can be repeated, changed or taken back, but only on a delivery that
   })
 }
 
+test "repeating a mark saves nothing, so it gets OK even when the disk is full" {
+  with_server(() => {
+    subscribe("ann", "Fire")
+    publish_fires(2)
+    expect numbers_in(send("ann", "FOLLOW")) == [1, 2]
+    expect send("ann", "MARK 1 useful\nMARK 2 useful") == "OK\nOK"
+    set_disk_fault(:full)
+    expect send("ann", "MARK 1 useful\nMARK 1 useless") == "OK\nERR down"
+  })
+}
+
 test "marks that are made at once are all kept" {
   with_server(() => {
     subscribe("ann", "Fire")

@@ -136,9 +136,9 @@ pub fn Profile.corrected(take self, label: Label, earlier: Terms, later: Terms) 
   self
 }
 
-pub fn Profile.is_within_quota(self) -> Bool {
-  @liked.weights.size + @disliked.weights.size + @marks.size <= max_words_and_marks
-}
+pub fn Profile.size(self) -> Int { @liked.weights.size + @disliked.weights.size + @marks.size }
+
+pub fn Profile.is_within_quota(self) -> Bool { @size() <= max_words_and_marks }
 
 // Whether it's both over the quota and larger than it was, by NOTES.md's way of counting.
 pub spec fn Profile.has_outgrown(self, was: Profile) -> Bool {

@@ -4,7 +4,7 @@ pub type Rejection =
   | bad           // An argument is missing, malformed or out of range.
   | conflict      // The article with that reference has another text.
   | empty         // A sample has no words, or there are no samples to subscribe with.
-  | full          // There are too many samples, or the profile would be over its quota.
+  | full          // There are too many samples, or the profile would grow, and be over its quota.
   | subscribed    // The reader already has a subscription.
   | unsubscribed  // The reader has no subscription.
   | missing       // There's no such article or find, or no such delivery has been sent.

@@ -330,7 +330,9 @@ pub fn State.mark(edit self, reader: Reader, label: Label, verdict: Verdict) {
   claim (succeeds or fails Rejection.full) == (old self).can_mark(reader, label)
   claim if succeeds { @has_set_mark(old self, reader, label, verdict) }
   claim if succeeds {
-    @profiles.row(reader) is some(marked) and marked.is_within_quota()
+    @profiles.row(reader) is some(marked)
+      and (old @profiles).row(reader) is some(was)
+      and not marked.has_outgrown(was)
   }
 
   claim if fails Rejection.full { (old self).would_outgrow(reader, label, verdict) }
@@ -341,8 +343,13 @@ pub fn State.mark(edit self, reader: Reader, label: Label, verdict: Verdict) {
   }
 
   var profile = @profile(reader)
-  profile.mark(label, @terms_to_mark(reader, label), verdict)
-  if not profile.is_within_quota() { fail Rejection.full }
+  article = @terms_to_mark(reader, label)
+  if profile.marks.get(label) == verdict { return }
+
+  // A correction may already have taken it past the quota.
+  earlier_size = profile.size()
+  profile.mark(label, article, verdict)
+  if not profile.is_within_quota() and profile.size() > earlier_size { fail Rejection.full }
   @profiles.put(reader, profile)
 }
 
