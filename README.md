@@ -46,8 +46,8 @@ A request is one line of UTF-8, and gets one line in reply, `OK …` or `ERR wor
 
 | A publisher sends | |
 |-|-|
-| `PUBLISH reference text` | `OK new`, or `OK repeat` if it was already published, so it's safe to retry. The reference is the article's own name, of up to 200 ASCII characters with no spaces. |
-| `CORRECT reference text` | Replaces a published article's text. `OK corrected`, or `OK repeat` if it has that text already, so it's safe to retry. `ERR missing` if it was never published. |
+| `PUBLISH reference text` | `OK new`, or `OK repeat` if it was already published, so it's safe to retry. Once the article has been corrected, that retry gets `ERR conflict`, and still changes nothing. The reference is the article's own name, of up to 200 ASCII characters with no spaces. |
+| `CORRECT reference text` | Replaces a published article's text. `OK corrected`, or `OK repeat` if it has that text already. The last correction wins, so it's safe to retry only until a later correction of that article is sent. `ERR missing` if it was never published. |
 
 | A reader sends | |
 |-|-|

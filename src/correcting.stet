@@ -3,7 +3,8 @@ part of state
 
 pub type Correction = corrected | repeat
 
-// A repeat changes nothing, so a publisher that got no reply can safely send a correction again.
+// A repeat changes nothing, so a publisher that got no reply can safely send a correction again,
+// until a later one of that article is sent. The last to arrive wins.
 pub fn State.correct(edit self, reference: Reference, article: Article) -> Correction {
   // So it makes no delivery, and moves no threshold.
   claim identical(self, State {

@@ -798,6 +798,18 @@ test "a correction has the form and limits of an article" {
   })
 }
 
+test "the last correction wins, even if it's a late retry of an earlier one" {
+  with_server(() => {
+    sign_in_publisher("press")
+    expect send("press", "PUBLISH a scan") == "OK new"
+    for text in ["first", "second", "first"] {
+      expect send("press", "CORRECT a {text}") == "OK corrected"
+    }
+
+    expect send("press", "PUBLISH a first") == "OK repeat"
+  })
+}
+
 test "an article that a reader has had keeps its fields, and isn't found again once corrected" {
   with_server(() => {
     publish_fires(1)
