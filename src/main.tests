@@ -948,6 +948,23 @@ test "an article of filler words alone is neither delivered nor found, until it'
   })
 }
 
+// ## Spellings
+
+test "a dotted I, a letter that's an apostrophe and an old umlaut match what a reader types" {
+  with_server(() => {
+    sign_in_publisher("press")
+    for issue in ["1 wheat", "2 İstanbul", "3 o\u{2bc}clock", "4 Mu\u{364}ller", "5 choléra"] {
+      expect send("press", "PUBLISH {issue}") == "OK new"
+    }
+
+    subscribe("ann", "istanbul o'clock Müller cholera")
+    expect send("ann", "LOOKBACK 10") == "OK f1 f2 f3"
+    expect send("ann", "READ f1") == "OK f1 3 0.632430 - clock,o o\u{2bc}clock"
+    expect send("ann", "READ f2") == "OK f2 2 0.447200 - istanbul İstanbul"
+    expect send("ann", "READ f3") == "OK f3 4 0.447200 - müller Mu\u{364}ller"
+  })
+}
+
 // ## Keeping readers apart
 
 const stories = ["Fire at the mill", "Mill fire, smoke", "Smoke and flood", "Flood at the bridge"]
