@@ -27,6 +27,42 @@ test "no character puts a space or a comma in a word, which would break a MATCH 
   }
 }
 
+test "every letter gives the same words as its lower case" {
+  for c in every_char() {
+    lower = unicode.lower_char(c)
+    if lower != c { expect words_in("a{c}b") == words_in("a{lower}b") }
+  }
+}
+
+test "an apostrophe ends a word in the same way, whichever character it is" {
+  before = each("", "o", "É", "1", "i\u{ad}", "\u{2bc}")
+  after = each("", "clock", "\u{301}a", "\u{364}", "\u{ad}s")
+  apostrophe = each('’', '\u{2bc}')
+  expect words_in("{before}{apostrophe}{after}") == words_in("{before}'{after}")
+  expect words_in("ŉ") == words_in("'n")
+}
+
+// Each accent is tried on each letter, right after it, after a soft hyphen, and with a dot below.
+test "an i's dot is ignored, a small e on a, o or u is an umlaut, and every other accent counts" {
+  for letter in "abcdefghijklmnopqrstuvwxyzıöαи".chars {
+    for accent in every_char()[0x300..0x370] {
+      // Unicode makes one of these invisible, and another a Greek letter.
+      if accent is '\u{34f}' | '\u{345}' { continue }
+      typed = match (letter, accent) {
+        ('i', '\u{307}') => ""
+        ('a' | 'o' | 'u' | 'ö', '\u{364}') => "\u{308}"
+        else => "{accent}"
+      }
+
+      for (between, kept) in [("", ""), ("\u{ad}", ""), ("\u{323}", "\u{323}")] {
+        word = unicode.nfc("{letter}{kept}{typed}n")
+        expect words_in("{letter}{between}{accent}n") == [word]
+        expect words_in(unicode.nfc("{letter}{between}{accent}n")) == [word]
+      }
+    }
+  }
+}
+
 // Parts of a word as a printer or a scanner may give them, and as a reader would type them.
 const spellings: List<(Text, Text)> = [
   ("a", "a"),
@@ -43,6 +79,14 @@ const spellings: List<(Text, Text)> = [
   ("ﬄ", "ffl"),
   ("ﬅ", "st"),
   ("ﬆ", "st"),
+  ("İ", "i"),
+  ("I\u{307}", "i"),
+  ("ﬁ\u{307}", "fi"),
+  ("A\u{364}", "ä"),
+  ("O\u{364}", "ö"),
+  ("U\u{364}", "ü"),
+  ("ꜷ\u{364}", "aü"),
+  ("æ\u{364}", "ae\u{364}"),
   ("ĳ", "ij"),
   ("Ĳ", "ij"),
   ("æ", "ae"),
