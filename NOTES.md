@@ -47,7 +47,8 @@
 - A word is a run of letters and digits. Case, ligatures, the long s and soft hyphens are ignored,
   and so is a word of over 64 bytes. Fractions and raised or lowered digits, as in "1½" and
   "cholera¹", are left out like punctuation. There's no stemming, and a word that the printer broke
-  across two lines counts as two unless the publisher joins it.
+  across two lines counts as two unless the publisher joins it. The Turkish dotless "ı" is a letter
+  of its own, so "ılık" isn't "ILIK".
 - A text is split into words once, as it arrives, so that a mark can always be taken back exactly.
   If a new version splits a word differently, older samples and articles keep the old form, which
   new articles won't match. A reader gets the new form by subscribing again.

@@ -97,6 +97,10 @@ server closes a connection it says `BYE` if it can, with `replaced` (the reader 
 another connection), `idle`, `long` (a line was too long), `busy`, `down` or `shutdown`.
 
 ## How articles are matched
+- Case and old typography are ignored. So "İstanbul" is "istanbul", since a dot above an i doesn't
+  count, "oʼclock" (U+02BC) is "o'clock", and "Muͤller", with a small e above an a, o or u, is
+  "Müller". Other accents still count, so "choléra" isn't "cholera". A script without spaces between
+  its words, such as Chinese, isn't split, so a phrase only matches the whole of the same phrase.
 - A word's weight in a text is 1 + ln(its count). In a new article, that's multiplied by its rarity,
   ln((articles + 1) / (articles with the word + 0.5)), counting the new one. A few dozen
   English filler words, such as "the" and "of", count a tenth as much.

@@ -7,6 +7,10 @@ import unicode
 pub const unit = 10_000
 const max_word_size = 64  // Anything longer is noise from the scanner.
 const zero_width_space = '\u{200b}'
+const letter_apostrophe = '\u{2bc}'  // Unicode counts it as a letter.
+const dot_above = '\u{307}'
+const umlaut = '\u{308}'
+const small_e_above = '\u{364}'
 
 // Until an archive has some articles, counting can't show that these are common.
 const filler_words: Set<Text> = Set.of([
@@ -111,13 +115,16 @@ fn runs_in(text: Str) -> List<Text> {
 
 // A letter number is a Roman numeral, such as "Ⅻ".
 fn starts_word(c: Char) -> Bool {
-  unicode.is_letter(c) or unicode.is_digit(c) or unicode.category(c) is :letter_number
+  (unicode.is_letter(c) and c != letter_apostrophe)
+    or unicode.is_digit(c)
+    or unicode.category(c) is :letter_number
 }
 
 fn continues_word(c: Char) -> Bool {
-  unicode.category(c) is :nonspacing_mark | :spacing_mark
-    or (unicode.is_default_ignorable(c) and c != zero_width_space)
+  is_accent(c) or (unicode.is_default_ignorable(c) and c != zero_width_space)
 }
+
+fn is_accent(c: Char) -> Bool { unicode.category(c) is :nonspacing_mark | :spacing_mark }
 
 // Takes away case, soft hyphens and old typography, such as the long s and ligatures. Accents come
 // off their letters first, and go back on last.
@@ -128,5 +135,18 @@ fn in_plain_letters(text: Str) -> Text {
     if ligatures.get(c) is some(letters) { plain.add(letters) } else { plain.push_char(c) }
   }
 
-  unicode.nfc(plain)
+  unicode.nfc(with_plain_accents(plain))
+}
+
+// Drops an i's dot, and writes old German type's umlaut as today's. The text is in lower case, with
+// each accent after its letter.
+fn with_plain_accents(text: Str) -> Text {
+  var plain = "", letter = ' '
+  for c in text.chars {
+    if not is_accent(c) { letter = c }
+    if c == dot_above and letter == 'i' { continue }
+    plain.push_char(if c == small_e_above and letter is 'a' | 'o' | 'u' { umlaut } else { c })
+  }
+
+  plain
 }
