@@ -1,9 +1,7 @@
 # Notes
 
 ## Open questions about the spec
-- Should a correction change what an earlier mark on that article taught? The ticket doesn't say.
-  For now it does: the mark stays, and teaches the corrected words in place of the old ones. Rule 2
-  decided it, since otherwise the same samples and marks could give two different profiles.
+None.
 
 ## Rules that must always hold
 1. Nobody else's feedback changes my profile, or what I'm sent.
@@ -20,6 +18,7 @@
 10. A correction never makes a delivery or moves a threshold.
 11. An article with only filler words is never matched to me or found for me.
 12. Repeating a mark that I have always gets `OK`, and changes nothing.
+13. A mark that I made before a correction stays, and teaches the corrected words.
 
 ## Other rules
 - A reader wants a number of deliveries for each 1,000 articles published, and not for each day,
@@ -55,7 +54,8 @@
 - Samples don't count toward rarity, so one reader's can't affect another's scores.
 - A subscription is only delivered articles that are published after it starts.
 - A look back uses the profile and the archive as they were when it began. Its finds are saved even
-  if the reader marks, unsubscribes or disconnects meanwhile, or an article is corrected.
+  if the reader marks, unsubscribes or disconnects meanwhile, or an article is corrected, even to
+  filler words alone.
 - A connection's later requests, and its `MATCH` lines if it's following, wait for its look back.
 - A delivery or a find names up to five words, and only ones that raised its score.
 - A reader gets fewer deliveries than they want if too few articles score 0.02. `WANT` keeps the

@@ -173,6 +173,7 @@ gaps that they share are listed after them.
 11. **An article with only filler words is never matched or found.** That goes by its saved words as
     it's published, or as the look back begins. That one other word is enough is only tested.
 12. **Repeating a mark that you have is never refused, and changes nothing.**
+13. **A mark outlasts a correction,** and teaches the corrected words in place of the old ones.
 
 **What all of the proofs leave out**
 - **Words.** A score is proved to follow its formula, given the words' weights. Splitting a text into
