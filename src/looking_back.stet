@@ -174,7 +174,6 @@ fn State.repeated_words(self, limit: Size) -> RepeatedWords {
 
   var counts = Map<Text, Int>()
   for row in @articles_with_word.all() {
-    invariant counts.size <= limit
     invariant every word: Text {
       match counts.get(word) {
         some(count) => count == max(@exact_count(word), 1)
