@@ -217,8 +217,8 @@ archive eight readers' at once took 6 s, and sixty took 49 s, while no `PUBLISH`
 A look back holds up to 2 million repeated words' counts in memory. If it runs out, the log says that
 a task was stopped, and it starts again with half as many and reads the rest from disk. The finds are
 the same. With `STET_MEMORY=256M`, 2 million words that were each used twice took 3 s if the articles
-came in identical pairs, and 6 to 8 s if the words were scattered. With less memory, or several such
-look backs at once, it can take over 10 s.
+came in identical pairs, 6 to 8 s if the words were scattered, and 9 s if they were also of 64 bytes.
+With less memory, or several such look backs at once, it can take over 10 s.
 
 A correction looks through every reader's marks, and rewrites each profile that has one on its
 article. That's all one change, so other writes wait for it.
