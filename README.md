@@ -99,8 +99,9 @@ another connection), `idle`, `long` (a line was too long), `busy`, `down` or `sh
 ## How articles are matched
 - Case and old typography are ignored. So "İstanbul" is "istanbul", since a dot above an i doesn't
   count, "oʼclock" (U+02BC) is "o'clock", and "Muͤller", with a small e above an a, o or u, is
-  "Müller". Other accents still count, so "choléra" isn't "cholera". A script without spaces between
-  its words, such as Chinese, isn't split, so a phrase only matches the whole of the same phrase.
+  "Müller". Other accents still count, so "choléra" isn't "cholera", and the Turkish dotless "ı" is a
+  letter of its own, so "ılık" isn't "ILIK". A script without spaces between its words, such as
+  Chinese, isn't split, so a phrase only matches the whole of the same phrase.
 - A word's weight in a text is 1 + ln(its count). In a new article, that's multiplied by its rarity,
   ln((articles + 1) / (articles with the word + 0.5)), counting the new one. A few dozen
   English filler words, such as "the" and "of", count a tenth as much.
@@ -120,18 +121,22 @@ Publish some before the readers subscribe, if you can.
 **Use one subscription for one subject.** With samples on three subjects, one useless mark took a
 subject's deliveries from 22 to none. A reader has one subscription, so get a token for each subject.
 
-**If a run of close matches has left your threshold high,** raise `WANT` for a while. At `WANT 1000`,
-each article that isn't delivered lowers it by 0.005. Watch `STATUS`, and then put `WANT` back.
+**If a run of close matches has left your threshold high,** raise `WANT` for a while. A reader who
+wants 1 in 1,000 and meets 100 close matches gets them all, and their threshold, then near 0.6, takes
+100,000 articles to return to 0.1. Neither `WANT` nor `UNMARK` moves it, but at `WANT 1000`, each
+article that isn't delivered lowers it by 0.005. Watch `STATUS`, and then put `WANT` back.
 
 ## What's proved, and what's tested
 These rules are proved, except where they say otherwise. They're numbered as in NOTES.md, and the
 gaps that they share are listed after them.
 
 1. **Readers are independent.** Your profile, deliveries and replies are what they'd be if no other
-   reader had done anything. Rule 8 covers look backs. A connection acts only for the reader whose
-   token signed it in.
+   reader had done anything. A connection acts only for the reader whose token signed it in.
+   - No other reader can change anything that your look back goes by. That your finds come out the
+     same over a whole history, with or without the other readers, is only tested.
 2. **A mark can be taken back exactly.** Your profile is always what your samples and present marks
    give, using the corrected text of any article that was corrected.
+   - A mark outlasts a correction, and teaches the corrected words in place of the old ones.
    - `MARK` and `UNMARK` change just the one mark. `UNSUBSCRIBE` removes all of your marks, and no
      other command sets or removes one.
    - A subscriber can mark or unmark any find, and any delivery that they were sent, except that
@@ -160,20 +165,17 @@ gaps that they share are listed after them.
    Finds are never changed or removed. The searching and the saving are each proved. These are only
    tested: that the search sees the archive and your profile as they were when you asked, that its
    results are the ones handed on for saving, and that a second look back gets `ERR busy`.
-8. **Looking back changes only your finds,** and so no threshold, profile, rarity or delivery. No
-   other reader can change anything that your search goes by. That your finds come out the same
-   over a whole history, with or without the other readers, is only tested.
-9. **Rarity follows the present texts.** Each word's count is always the number of articles that
+   - Looking back changes only your finds, and so no threshold, profile, rarity or delivery.
+8. **Rarity follows the present texts.** Each word's count is always the number of articles that
    have it now. So the counts after a correction are what publishing the corrected text would have
    given. Turning a count into a rarity is only tested.
-10. **A correction makes no delivery and moves no threshold.** It changes only its article, the
-    words' counts, and the profiles that have marked it, and gets `OK` only once it's saved. It
-    changes nothing if the reference was never published, or if the article has that text now. Any
-    other text replaces the present one, even if it's a late retry of an earlier correction.
-11. **An article with only filler words is never matched or found.** That goes by its saved words as
+9. **A correction makes no delivery and moves no threshold.** It changes only its article, the
+   words' counts, and the profiles that have marked it, and gets `OK` only once it's saved. It
+   changes nothing if the reference was never published, or if the article has that text now. Any
+   other text replaces the present one, even if it's a late retry of an earlier correction.
+10. **An article with only filler words is never matched or found.** That goes by its saved words as
     it's published, or as the look back begins. That one other word is enough is only tested.
-12. **Repeating a mark that you have is never refused, and changes nothing.**
-13. **A mark outlasts a correction,** and teaches the corrected words in place of the old ones.
+11. **Repeating a mark that you have is never refused, and changes nothing.**
 
 **What all of the proofs leave out**
 - **Words.** A score is proved to follow its formula, given the words' weights. Splitting a text into
