@@ -78,6 +78,21 @@ test "a reader whose token is taken away is locked out, and a new token finds wh
   })
 }
 
+test "a number may have leading zeros, but a request's words have to be exact" {
+  with_server(() => {
+    sign_in_publisher("press")
+    expect send("press", "PUBLISH a Fire") == "OK new"
+    subscribe("ann", "Fire")
+    expect send("ann", "LOOKBACK 01\nREAD f01") == "OK f1\nOK f1 a 1.000000 - fire Fire"
+    expect send("ann", "MARK f001 useful\nMARKS") == "OK\nOK f1=useful"
+    for request in ["status", "STATUS now", "FINDS 1", "FOLLOW 0", ""] {
+      expect send("ann", request) == "ERR unknown"
+    }
+
+    expect send("ann", "MARK f1 Useful") == "ERR bad"
+  })
+}
+
 test "a shutdown says goodbye to an idle client" {
   with_server(() => {
     sign_in_publisher("press")
@@ -236,6 +251,25 @@ test "each new article moves every threshold, and a repeat moves none" {
     expect send("press", "PUBLISH a Fire\nPUBLISH a Fire") == "OK new\nOK repeat"
     expect send("ann", "STATUS") == "OK wanted=10 threshold=0.104950 matched=1 sent=0"
     expect send("bo", "STATUS") == "OK wanted=10 threshold=0.099950 matched=0 sent=0"
+  })
+}
+
+test "wanting every article brings a threshold down a step for each miss, as far as its floor" {
+  with_server(() => {
+    subscribe("ann", "Fire")
+    publish_fires(2)
+    expect send("ann", "WANT 1000\nSTATUS")
+      == "OK\nOK wanted=1000 threshold=0.109900 matched=2 sent=0"
+
+    expect send("press", "PUBLISH wheat-1 Wheat") == "OK new"
+    expect send("ann", "STATUS") == "OK wanted=1000 threshold=0.104900 matched=2 sent=0"
+    expect send("press", "PUBLISH fire-3 Fire") == "OK new"
+    expect send("ann", "STATUS") == "OK wanted=1000 threshold=0.104900 matched=3 sent=0"
+
+    for i in 2..=17 { expect send("press", "PUBLISH wheat-{i} Wheat") == "OK new" }
+    expect send("ann", "STATUS") == "OK wanted=1000 threshold=0.024900 matched=3 sent=0"
+    expect send("press", "PUBLISH wheat-18 Wheat") == "OK new"
+    expect send("ann", "STATUS") == "OK wanted=1000 threshold=0.020000 matched=3 sent=0"
   })
 }
 
@@ -601,6 +635,28 @@ test "a historian looks back through the archive" {
   })
 }
 
+test "a useless mark narrows its own reader's look back, and nobody else's" {
+  with_server(() => {
+    sign_in_publisher("press")
+    for issue in [
+      "a Cholera tonic",
+      "b Cholera tonic sale",
+      "c Cholera at Leith docks",
+      "d Wheat",
+    ] {
+      expect send("press", "PUBLISH {issue}") == "OK new"
+    }
+
+    for name in ["ann", "bo"] { subscribe(name, "Cholera") }
+    expect send("ann", "LOOKBACK 1") == "OK f1"
+    expect send("ann", "READ f1").starts_with("OK f1 a ")
+    expect send("ann", "MARK f1 useless\nLOOKBACK 10") == "OK\nOK f2"
+    expect send("ann", "READ f2") == "OK f2 c 0.132199 - cholera Cholera at Leith docks"
+    expect send("bo", "LOOKBACK 10") == "OK f1 f2 f3"
+    expect send("bo", "READ f2") == "OK f2 b 0.248600 - cholera Cholera tonic sale"
+  })
+}
+
 test "MARKS lists deliveries and then finds, each by number" {
   with_server(() => {
     publish_fires(10)
@@ -856,6 +912,21 @@ test "a mark that was made before a correction is like one made after, and comes
   })
 }
 
+test "a correction doesn't bring back a mark of a subscription that has ended" {
+  with_server(() => {
+    sign_in_publisher("press")
+    expect send("press", "PUBLISH a Fire, srnoke\nPUBLISH b Wheat") == "OK new\nOK new"
+    subscribe("ann", "Fire")
+    expect send("ann", "LOOKBACK 1\nMARK f1 useful") == "OK f1\nOK"
+    expect send("ann", "UNSUBSCRIBE\nSAMPLE Flood\nSUBSCRIBE 10") == "OK\nOK 1\nOK"
+    expect send("ann", "PROFILE") == "OK flood=1.792"
+
+    expect send("press", "CORRECT a Fire, smoke") == "OK corrected"
+    expect send("ann", "PROFILE\nMARKS") == "OK flood=1.792\nOK"
+    expect send("ann", "MARK f1 useful\nPROFILE") == "OK\nOK flood=0.896 fire=0.245 smoke=0.245"
+  })
+}
+
 // Ann has found one article, and nothing else has been published.
 fn find_bad_scan() {
   sign_in_publisher("press")
@@ -948,6 +1019,17 @@ test "an article of filler words alone is neither delivered nor found, until it'
   })
 }
 
+test "a waiting delivery that's corrected to a scrap is still sent, and can be marked" {
+  with_server(() => {
+    subscribe("ann", "Fire")
+    sign_in_publisher("press")
+    expect send("press", "PUBLISH a Fire\nCORRECT a of the") == "OK new\nOK corrected"
+    expect send("ann", "FOLLOW") == "OK 0\nMATCH 1 a 1.000000 0.100000 fire of the"
+    expect send("ann", "MARK 1 useful\nPROFILE") == "OK\nOK fire=0.693 of=0.010 the=0.010"
+    expect send("ann", "UNMARK 1\nPROFILE") == "OK\nOK fire=1.386"
+  })
+}
+
 // ## Spellings
 
 test "a dotted I, a letter that's an apostrophe and an old umlaut match what a reader types" {
@@ -962,6 +1044,19 @@ test "a dotted I, a letter that's an apostrophe and an old umlaut match what a r
     expect send("ann", "READ f1") == "OK f1 3 0.632430 - clock,o o\u{2bc}clock"
     expect send("ann", "READ f2") == "OK f2 2 0.447200 - istanbul İstanbul"
     expect send("ann", "READ f3") == "OK f3 4 0.447200 - müller Mu\u{364}ller"
+  })
+}
+
+test "a longer Chinese phrase, a dotless i, a comma in a number and a hyphen keep words apart" {
+  with_server(() => {
+    sign_in_publisher("press")
+    for issue in ["1 霍乱", "2 霍乱流行", "3 ILIK", "4 1,000", "5 pesti-lence"] {
+      expect send("press", "PUBLISH {issue}") == "OK new"
+    }
+
+    subscribe("ann", "霍乱 \u{131}l\u{131}k 1000 pestilence")
+    expect send("ann", "LOOKBACK 10") == "OK f1"
+    expect send("ann", "READ f1") == "OK f1 1 0.500000 - 霍乱 霍乱"
   })
 }
 
