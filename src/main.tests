@@ -1,4 +1,5 @@
-// These tests run the real main on a simulated network, disk and clock.
+// The helpers that the tests in scenes/ share. Those run the real main on a simulated network, disk
+// and clock.
 import tasks
 import server/scenarios {
   close, kill, power_loss, send_sigterm, set_disk_fault, start, wait, write_bytes,
@@ -6,99 +7,54 @@ import server/scenarios {
 
 with scenarios
 
-fn token_of(name: Str) -> Text { "{name}-0123456789abcdef" }
+pub fn token_of(name: Str) -> Text { "{name}-0123456789abcdef" }
 
-fn with_server(scenario: fn()) {
+pub fn with_server(scenario: fn()) {
   publishers = "PUBLISHERS=press:{token_of("press")}"
   readers = "READERS=ann:{token_of("ann")},bo:{token_of("bo")},cy:{token_of("cy")}"
   scenarios.run(main, settings: ["--listen", "127.0.0.1:8090", publishers, readers], scenario)
 }
 
 // Sends bytes on the named connection, which stays open, and returns the lines that come back.
-fn exchange(connection: Str, bytes: [u8]) -> Text {
+pub fn exchange(connection: Str, bytes: [u8]) -> Text {
   write_bytes(connection, bytes, 10s).bytes().utf8_lossy().trim_end()
 }
 
-fn send(connection: Str, request: Str) -> Text { exchange(connection, "{request}\n") }
+pub fn send(connection: Str, request: Str) -> Text { exchange(connection, "{request}\n") }
 
-fn receive(connection: Str) -> Text { exchange(connection, "") }
+pub fn receive(connection: Str) -> Text { exchange(connection, "") }
 
-fn sign_in_publisher(connection: Str) {
+pub fn sign_in_publisher(connection: Str) {
   expect send(connection, "PUBLISHER {token_of("press")}") == "OK press"
 }
 
-fn sign_in_reader(connection: Str, name: Str) {
+pub fn sign_in_reader(connection: Str, name: Str) {
   expect send(connection, "READER {token_of(name)}") == "OK {name}"
 }
 
 // The reader's connection has the reader's name.
-fn subscribe(name: Str, sample: Str) {
+pub fn subscribe(name: Str, sample: Str) {
   sign_in_reader(name, name)
   expect send(name, "SAMPLE {sample}\nSUBSCRIBE 10") == "OK 1\nOK"
 }
 
-// ## Signing in
-
-test "a first line that doesn't sign in closes the connection, and nothing after it is run" {
-  with_server(() => {
-    first_line = each("PUBLISHER wrong", "PUBLISHER", "PUBLISH a Fire", "")
-    reply = write_bytes("stranger", "{first_line}\nPUBLISH a Fire\n", 1s)
-    expect reply.bytes() == "ERR denied\n"
-    expect reply.is_closed()
-
-    sign_in_publisher("press")
-    expect send("press", "PUBLISH a Fire") == "OK new"
-  })
+// Signs in on the connection "press", and publishes "fire-1", "fire-2" and so on.
+pub fn publish_fires(count: Int) {
+  sign_in_publisher("press")
+  for i in 1..=count { expect send("press", "PUBLISH fire-{i} Fire") == "OK new" }
 }
 
-test "a token works only for its own role" {
-  with_server(() => {
-    expect send("a", "PUBLISHER {token_of("ann")}") == "ERR denied"
-    expect send("b", "READER {token_of("press")}") == "ERR denied"
-    sign_in_reader("ann", "ann")
-    expect send("ann", "PUBLISH a Fire") == "ERR unknown"
-    sign_in_publisher("press")
-    expect send("press", "STATUS") == "ERR unknown"
-  })
+// The number of each MATCH line.
+pub fn numbers_in(lines: Str) -> List<Int> {
+  lines.lines().filter_map(line => (try line.strip_prefix("MATCH ")).cut(' ').0.to_int())
 }
 
-test "a reader whose token is taken away is locked out, and a new token finds what they missed" {
-  with_server(() => {
-    subscribe("ann", "Fire")
-    kill()
-    start(["READERS=bo:{token_of("bo")}"])
-    expect send("locked-out", "READER {token_of("ann")}") == "ERR denied"
-    publish_fires(1)
-
-    kill()
-    start(["READERS=ann:{token_of("new")}"])
-    expect send("old", "READER {token_of("ann")}") == "ERR denied"
-    expect send("new", "READER {token_of("new")}") == "OK ann"
-    expect numbers_in(send("new", "FOLLOW")) == [1]
-  })
-}
-
-test "a number may have leading zeros, but a request's words have to be exact" {
-  with_server(() => {
-    sign_in_publisher("press")
-    expect send("press", "PUBLISH a Fire") == "OK new"
-    subscribe("ann", "Fire")
-    expect send("ann", "LOOKBACK 01\nREAD f01") == "OK f1\nOK f1 a 1.000000 - fire Fire"
-    expect send("ann", "MARK f001 useful\nMARKS") == "OK\nOK f1=useful"
-    for request in ["status", "STATUS now", "FINDS 1", "FOLLOW 0", ""] {
-      expect send("ann", request) == "ERR unknown"
-    }
-
-    expect send("ann", "MARK f1 Useful") == "ERR bad"
-  })
-}
-
-test "a shutdown says goodbye to an idle client" {
-  with_server(() => {
-    sign_in_publisher("press")
-    send_sigterm()
-    expect receive("press") == "BYE shutdown"
-  })
+// The score may be off by 0.002, since the broker rounds each weight down.
+pub fn expect_find(connection: Str, name: Str, reference: Str, score: F64) {
+  reply = send(connection, "READ {name}")
+  fields = reply.words().list()
+  expect reply.starts_with("OK {name} {reference} ") and fields[4] == "-"
+  expect fields[3].to_float() is some(shown) and (shown - score).abs() <= 0.002
 }
 
 // ## Publishing
@@ -274,16 +230,6 @@ test "wanting every article brings a threshold down a step for each miss, as far
 }
 
 // ## Following
-
-fn publish_fires(count: Int) {
-  sign_in_publisher("press")
-  for i in 1..=count { expect send("press", "PUBLISH fire-{i} Fire") == "OK new" }
-}
-
-// The number of each MATCH line.
-fn numbers_in(lines: Str) -> List<Int> {
-  lines.lines().filter_map(line => (try line.strip_prefix("MATCH ")).cut(' ').0.to_int())
-}
 
 test "a follower is sent each match as it's published, with the words that counted most" {
   with_server(() => {
@@ -562,14 +508,6 @@ const back_issues = [
   "1850/2 Cholera at Leith",
   "1850/1 Cholera at Leith",
 ]
-
-// The score may be off by 0.002, since the broker rounds each weight down.
-fn expect_find(connection: Str, name: Str, reference: Str, score: F64) {
-  reply = send(connection, "READ {name}")
-  fields = reply.words().list()
-  expect reply.starts_with("OK {name} {reference} ") and fields[4] == "-"
-  expect fields[3].to_float() is some(shown) and (shown - score).abs() <= 0.002
-}
 
 test "a historian looks back through the archive" {
   with_server(() => {
@@ -1107,83 +1045,4 @@ test "nothing that Bo does changes a byte of what Ann hears" {
   expect beside_idle_bo.flat_map(lines => numbers_in(lines)).size >= 6
   expect beside_idle_bo.has("OK f1")
   expect heard_by_ann(from_bo) == beside_idle_bo
-}
-
-// ## Timeouts
-
-// Waits until just before the limit and then until just after it. Returns the connection's last
-// words, which mustn't have come early.
-fn goodbye_after(limit: Duration, connection: Str) -> Text {
-  wait(limit - 2s, jumps: 10)
-  early = write_bytes(connection, "", 100ms)
-  expect early.bytes().is_empty() and not early.is_closed()
-
-  wait(4s)
-  last = write_bytes(connection, "", 100ms)
-  expect last.is_closed()
-  last.bytes().utf8_lossy().trim_end()
-}
-
-test "a client has 30 seconds to sign in" {
-  with_server(() => {
-    _ = write_bytes("stranger", each("", "READER "), 100ms)
-    expect goodbye_after(30s, "stranger") == "BYE idle"
-  })
-}
-
-test "a client that has signed in is closed after an hour's silence" {
-  with_server(() => {
-    if each(true, false) { sign_in_publisher("client") } else { sign_in_reader("client", "ann") }
-    expect goodbye_after(1h, "client") == "BYE idle"
-  })
-}
-
-test "a client has a minute to finish a line, even a follower" {
-  with_server(() => {
-    sign_in_reader("ann", "ann")
-    if each(true, false) { expect send("ann", "FOLLOW") == "OK 0" }
-    _ = write_bytes("ann", "STAT", 100ms)
-    expect goodbye_after(1m, "ann") == "BYE idle"
-  })
-}
-
-test "a delivery doesn't give a follower longer to finish a line" {
-  with_server(() => {
-    subscribe("ann", "Fire")
-    expect send("ann", "FOLLOW") == "OK 0"
-    _ = write_bytes("ann", "STAT", 100ms)
-    wait(40s)
-    publish_fires(1)
-    expect numbers_in(receive("ann")) == [1]
-    expect goodbye_after(20s, "ann") == "BYE idle"
-  })
-}
-
-test "a follower who reads nothing for a minute is closed, and can read what they lost" {
-  with_server(() => {
-    subscribe("ann", "Fire")
-    expect send("ann", "FOLLOW") == "OK 0"
-    sign_in_publisher("press")
-    page = "Fire{" ".repeat(90_000)}."
-    expect send("press", "PUBLISH a {page}") == "OK new"
-
-    silence = each(58s, 62s)
-    wait(silence)
-    heard = write_bytes("ann", "", 1s)
-    expect heard.is_closed() == (silence > 1m)
-    expect heard.bytes().ends_with("{page}\n") == (silence < 1m)
-
-    sign_in_reader("later", "ann")
-    expect send("later", "FOLLOW") == "OK 1"
-    expect send("later", "READ 1") == "OK 1 a 1.000000 0.100000 fire {page}"
-  })
-}
-
-test "a client can't put off signing in by sending a byte now and then" {
-  with_server(() => {
-    _ = write_bytes("stranger", "R", 100ms)
-    wait(20s)
-    _ = write_bytes("stranger", "E", 100ms)
-    expect goodbye_after(10s, "stranger") == "BYE idle"
-  })
 }
