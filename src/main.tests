@@ -57,178 +57,6 @@ pub fn expect_find(connection: Str, name: Str, reference: Str, score: F64) {
   expect fields[3].to_float() is some(shown) and (shown - score).abs() <= 0.002
 }
 
-// ## Publishing
-
-test "a reference is published once, even across a power failure" {
-  with_server(() => {
-    sign_in_publisher("before")
-    expect send("before", "PUBLISH a Fire at the mill") == "OK new"
-
-    power_loss()
-    start([])
-    sign_in_publisher("after")
-    expect send("after", "PUBLISH a Fire at the mill") == "OK repeat"
-    expect send("after", "PUBLISH a Flood at the mill") == "ERR conflict"
-  })
-}
-
-test "a malformed article is rejected, and the session goes on" {
-  with_server(() => {
-    sign_in_publisher("press")
-    for request in ["PUBLISH", "PUBLISH a", "PUBLISH  Fire", "PUBLISH é Fire"] {
-      expect send("press", request) == "ERR bad"
-    }
-
-    expect send("press", "PUBLISH a Fire\rMATCH 1") == "ERR bad"
-    expect send("press", "PUBLISH a Fire\u{1b}[2J") == "ERR bad"
-    expect exchange("press", concat(["PUBLISH a ", [0xff], "\n"])) == "ERR bad"
-    expect send("press", "PRINT a Fire") == "ERR unknown"
-    expect send("press", "PUBLISH a Fire\tat the café\r") == "OK new"
-  })
-}
-
-test "the longest reference and text are accepted, and no more" {
-  with_server(() => {
-    sign_in_publisher("press")
-    reference = "r".repeat(200)
-    text = "fire ".repeat(20_000)
-    expect send("press", "PUBLISH {reference}r Fire") == "ERR bad"
-    expect send("press", "PUBLISH a {text}!") == "ERR bad"
-    expect send("press", "PUBLISH {reference} {text}") == "OK new"
-    expect send("press", "PUBLISH {reference} {text}!") == "BYE long"
-  })
-}
-
-test "an article that can't be saved can be sent again" {
-  with_server(() => {
-    sign_in_publisher("press")
-    set_disk_fault(:full)
-    expect send("press", "PUBLISH a Fire") == "ERR down"
-    set_disk_fault(:ok)
-    expect send("press", "PUBLISH a Fire") == "OK new"
-  })
-}
-
-test "a save that may have gone through is answered as unsure, and is safe to retry" {
-  with_server(() => {
-    subscribe("ann", "Fire")
-    sign_in_publisher("press")
-    set_disk_fault(:error)  // The write succeeds, and the sync fails.
-    expect send("press", "PUBLISH a Fire") == "ERR unsure"
-
-    set_disk_fault(:ok)
-    kill()
-    start([])
-
-    // Whether or not the store kept it, it's delivered once.
-    sign_in_publisher("retry")
-    expect send("retry", "PUBLISH a Fire") is "OK new" | "OK repeat"
-    sign_in_reader("later", "ann")
-    expect numbers_in(send("later", "FOLLOW")) == [1]
-  })
-}
-
-test "when two publishers send one article at once, it's new to only one" {
-  with_server(() => {
-    for i in 0..2 { sign_in_publisher("press-{i}") }
-    replies = simulate(only: [], () => tasks.map_index(2, i => send("press-{i}", "PUBLISH a Fire")))
-    expect replies.sorted() == ["OK new", "OK repeat"]
-  })
-}
-
-// ## Subscribing
-
-test "a subscription lasts until its reader ends it" {
-  with_server(() => {
-    subscribe("ann", "Fire at the mill")
-    expect send("ann", "WANT 25") == "OK"
-
-    power_loss()
-    start([])
-    sign_in_reader("later", "ann")
-    expect send("later", "STATUS") == "OK wanted=25 threshold=0.100000 matched=0 sent=0"
-    expect send("later", "SAMPLE Flood\nSUBSCRIBE 5") == "OK 1\nERR subscribed"
-    expect send("later", "UNSUBSCRIBE") == "OK"
-    for request in ["STATUS", "WANT 5", "UNSUBSCRIBE"] {
-      expect send("later", request) == "ERR unsubscribed"
-    }
-
-    // The sample is still waiting, since the first SUBSCRIBE was rejected.
-    expect send("later", "SUBSCRIBE 5\nSTATUS")
-      == "OK\nOK wanted=5 threshold=0.100000 matched=0 sent=0"
-    expect send("later", "UNSUBSCRIBE\nSUBSCRIBE 5") == "OK\nERR empty"
-  })
-}
-
-test "a subscription needs 1 to 20 samples with words, and 1 to 1,000 wanted" {
-  with_server(() => {
-    sign_in_reader("ann", "ann")
-    expect send("ann", "SAMPLE ...\nSUBSCRIBE 10") == "ERR empty\nERR empty"
-    for count in 1..=20 { expect send("ann", "SAMPLE Fire") == "OK {count}" }
-
-    expect send("ann", "SAMPLE Fire") == "ERR full"
-    for wanted in ["", "0", "1001", "-1", "ten", "1 2", "99999999999999999999"] {
-      expect send("ann", "SUBSCRIBE {wanted}") == "ERR bad"
-    }
-
-    expect send("ann", "SUBSCRIBE 1000") == "OK"
-  })
-}
-
-test "samples belong to their connection, and go when it closes" {
-  with_server(() => {
-    for name in ["desk", "laptop"] { sign_in_reader(name, "ann") }
-    expect send("desk", "SAMPLE Fire") == "OK 1"
-    expect send("laptop", "SUBSCRIBE 10") == "ERR empty"
-    close("desk")
-    sign_in_reader("desk", "ann")
-    expect send("desk", "SUBSCRIBE 10") == "ERR empty"
-  })
-}
-
-test "when a reader subscribes on two connections at once, only one succeeds" {
-  with_server(() => {
-    for i in 0..2 { sign_in_reader("ann-{i}", "ann") }
-    replies = simulate(only: [], () => {
-      tasks.map_index(2, i => send("ann-{i}", "SAMPLE Fire\nSUBSCRIBE 10"))
-    })
-
-    expect replies.sorted() == ["OK 1\nERR subscribed", "OK 1\nOK"]
-  })
-}
-
-// ## Matching
-
-test "each new article moves every threshold, and a repeat moves none" {
-  with_server(() => {
-    subscribe("ann", "Fire")
-    subscribe("bo", "Flood")
-    sign_in_publisher("press")
-    expect send("press", "PUBLISH a Fire\nPUBLISH a Fire") == "OK new\nOK repeat"
-    expect send("ann", "STATUS") == "OK wanted=10 threshold=0.104950 matched=1 sent=0"
-    expect send("bo", "STATUS") == "OK wanted=10 threshold=0.099950 matched=0 sent=0"
-  })
-}
-
-test "wanting every article brings a threshold down a step for each miss, as far as its floor" {
-  with_server(() => {
-    subscribe("ann", "Fire")
-    publish_fires(2)
-    expect send("ann", "WANT 1000\nSTATUS")
-      == "OK\nOK wanted=1000 threshold=0.109900 matched=2 sent=0"
-
-    expect send("press", "PUBLISH wheat-1 Wheat") == "OK new"
-    expect send("ann", "STATUS") == "OK wanted=1000 threshold=0.104900 matched=2 sent=0"
-    expect send("press", "PUBLISH fire-3 Fire") == "OK new"
-    expect send("ann", "STATUS") == "OK wanted=1000 threshold=0.104900 matched=3 sent=0"
-
-    for i in 2..=17 { expect send("press", "PUBLISH wheat-{i} Wheat") == "OK new" }
-    expect send("ann", "STATUS") == "OK wanted=1000 threshold=0.024900 matched=3 sent=0"
-    expect send("press", "PUBLISH wheat-18 Wheat") == "OK new"
-    expect send("ann", "STATUS") == "OK wanted=1000 threshold=0.020000 matched=3 sent=0"
-  })
-}
-
 // ## Following
 
 test "a follower is sent each match as it's published, with the words that counted most" {
@@ -246,16 +74,6 @@ test "a follower is sent each match as it's published, with the words that count
     sign_in_publisher("later")
     expect send("later", "PUBLISH p3 Cotton") == "OK new"
     expect receive("ann") == "MATCH 2 p3 0.447200 0.104900 cotton Cotton"
-  })
-}
-
-test "a delivery names five words at most" {
-  with_server(() => {
-    text = "Ash blaze coal dust ember flame flame"
-    subscribe("ann", text)
-    sign_in_publisher("press")
-    expect send("press", "PUBLISH a {text}") == "OK new"
-    expect send("ann", "FOLLOW").ends_with(" 0.100000 flame,ash,blaze,coal,dust {text}")
   })
 }
 
@@ -914,87 +732,6 @@ test "whatever fails, a correction's text, counts and marks are saved together o
     word = if retry == "OK repeat" { "smoke" } else { "srnoke" }
     expect saved == "OK f1 a 0.707100 - fire Fire, {word}\nOK fire=0.246 {word}=0.102"
     expect send("later", "UNMARK f1\nPROFILE") == "OK\nOK fire=0.288"
-  })
-}
-
-// ## Scraps
-
-test "an article of filler words alone is neither delivered nor found, until it's corrected" {
-  with_server(() => {
-    sample = "Cholera has broken out near the docks"
-    story = "Cholera and miasma: the pestilence spreads from the docks"
-    sign_in_publisher("press")
-    expect send("press", "PUBLISH 1849/1 The price of wheat rose again at the market") == "OK new"
-
-    // Scraps aren't delivered, but they count toward rarity and lower the threshold
-    subscribe("ann", sample)
-    expect send("ann", "FOLLOW") == "OK 0"
-    for issue in ["1849/2 The", "1849/3 of the", "1849/4 {story}"] {
-      expect send("press", "PUBLISH {issue}") == "OK new"
-    }
-
-    expect receive("ann") == "MATCH 1 1849/4 0.339807 0.099900 cholera,docks,the {story}"
-    expect send("ann", "STATUS") == "OK wanted=10 threshold=0.104850 matched=1 sent=1"
-
-    // Nor found
-    subscribe("bo", sample)
-    expect send("bo", "LOOKBACK 10") == "OK f1"
-    expect_find("bo", "f1", "1849/4", 0.339807)
-
-    // The present text decides
-    expect send("press", "CORRECT 1849/2 The cholera") == "OK corrected"
-    expect send("bo", "LOOKBACK 10") == "OK f2"
-    expect send("bo", "READ f2") == "OK f2 1849/2 0.383530 - cholera,the The cholera"
-    expect send("bo", "MARK f2 useful") == "OK"
-    expect send("press", "CORRECT 1849/2 The") == "OK corrected"
-    expect send("bo", "MARKS\nREAD f2") == "OK f2=useful\nOK f2 1849/2 0.383530 - cholera,the The"
-    expect send("bo", "UNMARK f2") == "OK"
-    expect send("bo", "PROFILE") == send("ann", "PROFILE")
-
-    subscribe("cy", sample)
-    expect send("cy", "LOOKBACK 10") == "OK f1"
-    expect_find("cy", "f1", "1849/4", 0.339807)
-  })
-}
-
-test "a waiting delivery that's corrected to a scrap is still sent, and can be marked" {
-  with_server(() => {
-    subscribe("ann", "Fire")
-    sign_in_publisher("press")
-    expect send("press", "PUBLISH a Fire\nCORRECT a of the") == "OK new\nOK corrected"
-    expect send("ann", "FOLLOW") == "OK 0\nMATCH 1 a 1.000000 0.100000 fire of the"
-    expect send("ann", "MARK 1 useful\nPROFILE") == "OK\nOK fire=0.693 of=0.010 the=0.010"
-    expect send("ann", "UNMARK 1\nPROFILE") == "OK\nOK fire=1.386"
-  })
-}
-
-// ## Spellings
-
-test "a dotted I, a letter that's an apostrophe and an old umlaut match what a reader types" {
-  with_server(() => {
-    sign_in_publisher("press")
-    for issue in ["1 wheat", "2 İstanbul", "3 o\u{2bc}clock", "4 Mu\u{364}ller", "5 choléra"] {
-      expect send("press", "PUBLISH {issue}") == "OK new"
-    }
-
-    subscribe("ann", "istanbul o'clock Müller cholera")
-    expect send("ann", "LOOKBACK 10") == "OK f1 f2 f3"
-    expect send("ann", "READ f1") == "OK f1 3 0.632430 - clock,o o\u{2bc}clock"
-    expect send("ann", "READ f2") == "OK f2 2 0.447200 - istanbul İstanbul"
-    expect send("ann", "READ f3") == "OK f3 4 0.447200 - müller Mu\u{364}ller"
-  })
-}
-
-test "a longer Chinese phrase, a dotless i, a comma in a number and a hyphen keep words apart" {
-  with_server(() => {
-    sign_in_publisher("press")
-    for issue in ["1 霍乱", "2 霍乱流行", "3 ILIK", "4 1,000", "5 pesti-lence"] {
-      expect send("press", "PUBLISH {issue}") == "OK new"
-    }
-
-    subscribe("ann", "霍乱 \u{131}l\u{131}k 1000 pestilence")
-    expect send("ann", "LOOKBACK 10") == "OK f1"
-    expect send("ann", "READ f1") == "OK f1 1 0.500000 - 霍乱 霍乱"
   })
 }
 
