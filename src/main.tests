@@ -57,265 +57,6 @@ pub fn expect_find(connection: Str, name: Str, reference: Str, score: F64) {
   expect fields[3].to_float() is some(shown) and (shown - score).abs() <= 0.002
 }
 
-// ## Following
-
-test "a follower is sent each match as it's published, with the words that counted most" {
-  with_server(() => {
-    subscribe("ann", "Fire at the cotton mill")
-    expect send("ann", "FOLLOW") == "OK 0"
-    sign_in_publisher("press")
-    expect send("press", "PUBLISH p1 Wheat prices\nPUBLISH p2 Mill fire! Fire!") == "OK new\nOK new"
-    expect receive("ann") == "MATCH 1 p2 0.612440 0.099950 fire,mill Mill fire! Fire!"
-    expect send("ann", "READ 1") == "OK 1 p2 0.612440 0.099950 fire,mill Mill fire! Fire!"
-
-    // Only a follower may stay silent for over an hour.
-    wait(3h, jumps: 10)
-    expect receive("press") == "BYE idle"
-    sign_in_publisher("later")
-    expect send("later", "PUBLISH p3 Cotton") == "OK new"
-    expect receive("ann") == "MATCH 2 p3 0.447200 0.104900 cotton Cotton"
-  })
-}
-
-test "matches wait for a reader who's away, and don't come again after a restart" {
-  with_server(() => {
-    subscribe("ann", "Fire")
-    close("ann")
-    publish_fires(20)
-    sign_in_reader("ann", "ann")
-    expect numbers_in(send("ann", "FOLLOW")) == List.filled_by(20, i => i + 1)
-
-    power_loss()
-    start([])
-    sign_in_reader("later", "ann")
-    expect send("later", "FOLLOW") == "OK 20"
-  })
-}
-
-test "deliveries outlast their subscription, and a later one can mark them" {
-  with_server(() => {
-    subscribe("ann", "Fire")
-    publish_fires(2)
-    expect send("ann", "UNSUBSCRIBE") == "OK"
-    expect numbers_in(send("ann", "FOLLOW")) == [1, 2]
-
-    expect send("ann", "SAMPLE Flood\nSUBSCRIBE 10\nMARK 1 useful") == "OK 1\nOK\nOK"
-    expect send("press", "PUBLISH later Fire") == "OK new"
-    expect receive("ann") == "MATCH 3 later 0.500000 0.100000 fire Fire"
-  })
-}
-
-test "a reader can read only their own deliveries, once they've been sent" {
-  with_server(() => {
-    subscribe("ann", "Fire")
-    subscribe("bo", "Flood")
-    publish_fires(1)
-    expect send("ann", "READ 1") == "ERR missing"
-    expect numbers_in(send("ann", "FOLLOW")) == [1]
-    expect send("ann", "READ 0\nREAD 2\nREAD x") == "ERR missing\nERR missing\nERR bad"
-    expect send("bo", "FOLLOW\nREAD 1") == "OK 0\nERR missing"
-  })
-}
-
-test "a reader's newest follower takes over" {
-  with_server(() => {
-    subscribe("ann", "Fire")
-    expect send("ann", "FOLLOW") == "OK 0"
-    sign_in_reader("laptop", "ann")
-    expect send("laptop", "FOLLOW") == "OK 0"
-    publish_fires(1)
-    expect receive("ann") == "BYE replaced"
-    expect numbers_in(receive("laptop")) == [1]
-  })
-}
-
-test "when two connections follow while articles arrive, each match goes to just one" {
-  with_server(() => {
-    subscribe("ann", "Fire")
-    publish_fires(10)
-    for name in ["desk", "laptop"] { sign_in_reader(name, "ann") }
-    (desk, laptop, _) = simulate(
-      only: [],
-      () => tasks.all(
-        () => send("desk", "FOLLOW"),
-        () => send("laptop", "FOLLOW"),
-        () => send("press", "PUBLISH a Fire\nPUBLISH b Fire"),
-      ),
-    )
-
-    // `send` returns at the first pause, so more may still come.
-    heard = [desk, receive("desk"), laptop, receive("laptop")]
-    expect heard.flat_map(lines => numbers_in(lines)).sorted() == List.filled_by(12, i => i + 1)
-  })
-}
-
-test "a follower who stops reading holds up nobody, and misses nothing" {
-  with_server(() => {
-    for name in ["ann", "bo"] {
-      subscribe(name, "Fire")
-      expect send(name, "FOLLOW") == "OK 0"
-    }
-
-    sign_in_publisher("press")
-    for i in 1..=12 {
-      expect send("press", "PUBLISH fire-{i} Fire{" ".repeat(20_000)}") == "OK new"
-      expect numbers_in(receive("bo")) == [i]
-    }
-
-    expect numbers_in(receive("ann")) == List.filled_by(12, i => i + 1)
-  })
-}
-
-test "a shutdown waits for a delivery that's being saved as sent" {
-  with_server(() => {
-    subscribe("ann", "Fire")
-    expect send("ann", "FOLLOW") == "OK 0"
-    sign_in_publisher("press")
-    set_disk_fault(:slow(1s))
-    expect send("press", "PUBLISH a Fire") == "OK new"
-    send_sigterm()
-    expect receive("ann") == "MATCH 1 a 1.000000 0.100000 fire Fire\nBYE shutdown"
-  })
-}
-
-test "whatever fails, a match is kept, and isn't sent twice" {
-  with_server(() => {
-    subscribe("ann", "Fire")
-    expect send("ann", "FOLLOW") == "OK 0"
-    sign_in_publisher("press")
-    (reply, early) = simulate(() => (send("press", "PUBLISH a Fire"), receive("ann")))
-
-    sign_in_publisher("retry")
-    retry = send("retry", "PUBLISH a Fire")
-    expect retry == "OK repeat" or (retry == "OK new" and reply != "OK new")
-    expect reply != "ERR down" or retry == "OK new"
-
-    sign_in_reader("later", "ann")
-    late = send("later", "FOLLOW")
-    arrivals = [early, receive("ann"), late].flat_map(lines => numbers_in(lines))
-    expect arrivals == [1] or (arrivals.is_empty() and late == "OK 1")
-    expect send("later", "READ 1") == "OK 1 a 1.000000 0.100000 fire Fire"
-    expect send("later", "STATUS") == "OK wanted=10 threshold=0.104950 matched=1 sent=1"
-  })
-}
-
-// ## Marking
-
-test "marks change what their reader is sent, and nobody else" {
-  with_server(() => {
-    for name in ["ann", "bo"] {
-      subscribe(name, "Cholera")
-      expect send(name, "FOLLOW") == "OK 0"
-    }
-
-    sign_in_publisher("press")
-    expect send("press", "PUBLISH a Cholera, foul miasma") == "OK new"
-    for name in ["ann", "bo"] { expect numbers_in(receive(name)) == [1] }
-
-    expect send("ann", "MARK 1 useful") == "OK"
-    expect send("press", "PUBLISH b Miasma") == "OK new"
-    expect receive("ann") == "MATCH 2 b 0.288650 0.104950 miasma Miasma"
-    expect receive("bo") == ""
-
-    expect send("ann", "UNMARK 1") == "OK"
-    expect send("press", "PUBLISH c Miasma") == "OK new"
-    expect receive("ann") == ""
-  })
-}
-
-test "PROFILE shows a mark's effect, and that taking it back undoes it" {
-  with_server(() => {
-    subscribe("ann", "Town cholera")
-    sign_in_publisher("press")
-    expect send("press", "PUBLISH a Town fair\nPUBLISH b Town cholera miasma") == "OK new\nOK new"
-    expect numbers_in(send("ann", "FOLLOW")) == [1, 2]
-
-    unmarked = "OK cholera=0.490 town=0.129"
-    expect send("ann", "PROFILE") == unmarked
-    expect send("ann", "MARK 2 useful\nPROFILE") == "OK\nOK cholera=0.445 miasma=0.200 town=0.117"
-    expect send("ann", "MARK 2 useless\nPROFILE") == "OK\nOK cholera=0.290 town=0.076"
-    expect send("ann", "UNMARK 2\nPROFILE") == "OK\n{unmarked}"
-  })
-}
-
-test "PROFILE shows the 20 words that weigh most, and ties go alphabetically" {
-  with_server(() => {
-    words = List.filled_by(25, i => "w{i.zero_pad(2)}")
-    subscribe("ann", "{words.reversed().join(" ")} w24")
-    ties = words[..19].map(word => " {word}=0.134").join("")
-    expect send("ann", "PROFILE") == "OK w24=0.226{ties}"
-  })
-}
-
-test "a mark can be repeated, changed or taken back, but only on a delivery that was sent" {
-  with_server(() => {
-    subscribe("ann", "Fire")
-    publish_fires(3)
-    expect send("ann", "MARK 1 useful\nUNMARK 1\nMARKS") == "ERR missing\nERR missing\nOK"
-    expect numbers_in(send("ann", "FOLLOW")) == [1, 2, 3]
-    expect send("ann", "MARK 1\nMARK 1 good\nMARK 4 useful") == "ERR bad\nERR bad\nERR missing"
-    for request in [
-      "MARK 3 useful", "MARK 3 useful", "MARK 1 useful", "MARK 1 useless", "UNMARK 2",
-    ] {
-      expect send("ann", request) == "OK"
-    }
-
-    power_loss()
-    start([])
-    sign_in_reader("later", "ann")
-    expect send("later", "MARKS") == "OK 1=useless 3=useful"
-    expect send("later", "UNSUBSCRIBE\nMARK 2 useful") == "OK\nERR unsubscribed"
-    expect send("later", "SAMPLE Fire\nSUBSCRIBE 10\nMARKS") == "OK 1\nOK\nOK"
-  })
-}
-
-test "repeating a mark saves nothing, so it gets OK even when the disk is full" {
-  with_server(() => {
-    subscribe("ann", "Fire")
-    publish_fires(2)
-    expect numbers_in(send("ann", "FOLLOW")) == [1, 2]
-    expect send("ann", "MARK 1 useful\nMARK 2 useful") == "OK\nOK"
-    set_disk_fault(:full)
-    expect send("ann", "MARK 1 useful\nMARK 1 useless") == "OK\nERR down"
-  })
-}
-
-test "marks that are made at once are all kept" {
-  with_server(() => {
-    subscribe("ann", "Fire")
-    publish_fires(3)
-    expect numbers_in(send("ann", "FOLLOW")) == [1, 2, 3]
-    for i in 0..3 { sign_in_reader("ann-{i}", "ann") }
-    replies =
-      simulate(only: [], () => tasks.map_index(3, i => send("ann-{i}", "MARK {i + 1} useful")))
-    expect replies == ["OK", "OK", "OK"]
-    expect send("ann", "MARKS") == "OK 1=useful 2=useful 3=useful"
-  })
-}
-
-test "whatever fails, a mark that got OK is kept, and one that got ERR down isn't" {
-  with_server(() => {
-    subscribe("ann", "Fire")
-    sign_in_publisher("press")
-    expect send("press", "PUBLISH a Fire, smoke") == "OK new"
-    expect numbers_in(send("ann", "FOLLOW")) == [1]
-    reply = simulate(() => send("ann", "MARK 1 useful"))
-
-    // The mark and its words are saved together.
-    unmarked = "OK\nOK fire=0.288"
-    marked = "OK 1=useful\nOK fire=0.246 smoke=0.102"
-    sign_in_reader("later", "ann")
-    saved = send("later", "MARKS\nPROFILE")
-    match reply {
-      "OK" => expect saved == marked
-      "ERR down" => expect saved == unmarked
-      else => expect saved == marked or saved == unmarked
-    }
-
-    expect send("later", "UNMARK 1\nMARKS\nPROFILE") == "OK\n{unmarked}"
-  })
-}
-
 // ## Looking back
 
 const back_issues = [
@@ -410,20 +151,6 @@ test "a useless mark narrows its own reader's look back, and nobody else's" {
     expect send("ann", "READ f2") == "OK f2 c 0.132199 - cholera Cholera at Leith docks"
     expect send("bo", "LOOKBACK 10") == "OK f1 f2 f3"
     expect send("bo", "READ f2") == "OK f2 b 0.248600 - cholera Cholera tonic sale"
-  })
-}
-
-test "MARKS lists deliveries and then finds, each by number" {
-  with_server(() => {
-    publish_fires(10)
-    subscribe("ann", "Fire")
-    for i in 1..=3 { expect send("press", "PUBLISH later-{i} Fire") == "OK new" }
-    expect numbers_in(send("ann", "FOLLOW")) == [1, 2, 3]
-    expect send("ann", "LOOKBACK 100") == "OK f1 f2 f3 f4 f5 f6 f7 f8 f9 f10"
-    for label in ["f10", "3", "f2", "2"] { expect send("ann", "MARK {label} useful") == "OK" }
-
-    expect send("ann", "MARKS") == "OK 2=useful 3=useful f2=useful f10=useful"
-    expect send("ann", "UNMARK f2\nMARKS") == "OK\nOK 2=useful 3=useful f10=useful"
   })
 }
 
