@@ -2,6 +2,7 @@
 
 The test runner sets PROGRAM and PORT, and starts each script in an empty folder.
 """
+import concurrent.futures
 import contextlib
 import math
 import os
@@ -10,6 +11,7 @@ import subprocess
 import time
 
 PORT = int(os.environ["PORT"])
+PUBLISHING_CONNECTIONS = 16
 CROWD = [f"reader{i}" for i in range(500)]
 
 
@@ -77,6 +79,12 @@ def find_names(first, last):
 
 
 def publish_all(articles):
-    press = Client("PUBLISHER", "press")
-    for reference, text in articles:
-        press.expect(f"PUBLISH {reference} {text}", "OK new")
+    """Publishes a list of references and texts, on several connections at once to save time."""
+
+    def publish_share(first):
+        press = Client("PUBLISHER", "press")
+        for reference, text in articles[first::PUBLISHING_CONNECTIONS]:
+            press.expect(f"PUBLISH {reference} {text}", "OK new")
+
+    with concurrent.futures.ThreadPoolExecutor(PUBLISHING_CONNECTIONS) as pool:
+        list(pool.map(publish_share, range(PUBLISHING_CONNECTIONS)))

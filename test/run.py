@@ -16,6 +16,8 @@ MAX_TEXT_SIZE = 100_000
 BACKLOG = 2_500
 ARCHIVE = 20_000
 
+pool = concurrent.futures.ThreadPoolExecutor(1)  # It waits for a look back while others act.
+
 
 def densest_texts(count):
     """Returns texts of the largest size, in which no word comes twice."""
@@ -23,68 +25,101 @@ def densest_texts(count):
     return [" ".join(itertools.islice(words, MAX_TEXT_SIZE // 5)) + "." for _ in range(count)]
 
 
-def check_largest_inputs():
-    pages = densest_texts(12)
-    with running_server("largest"):
-        press = Client("PUBLISHER", "press")
-        ann = Client("READER", "ann")
-        with timed("subscribe with 20 of the largest samples, near the profile's quota"):
-            ann.subscribe(pages[:1] * 9 + pages[1:])
+def server_on_copy(original, data):
+    """Starts a server on its own copy of a folder that an earlier one filled."""
+    shutil.copytree(original, data)
+    return running_server(data)
 
-        with timed("refuse a subscription that's over the quota"):
-            bo = Client("READER", "bo")
-            for count, page in enumerate(densest_texts(13), 1):
-                bo.expect(f"SAMPLE {page}", f"OK {count}")
-            bo.expect("SUBSCRIBE 10", "ERR full")
-            bo.expect("STATUS", "ERR unsubscribed")
+
+def check_subscription_over_quota():
+    with running_server("refused"), timed("refuse a subscription that's over the quota"):
+        bo = Client("READER", "bo")
+        for count, page in enumerate(densest_texts(13), 1):
+            bo.expect(f"SAMPLE {page}", f"OK {count}")
+        bo.expect("SUBSCRIBE 10", "ERR full")
+        bo.expect("STATUS", "ERR unsubscribed")
+
+
+def check_publishing_to_a_crowd():
+    """Leaves the folder "crowd", where Ann has the largest profile and one delivery waiting."""
+    page, *others = densest_texts(12)
+    with running_server("crowd"):
+        press = Client("PUBLISHER", "press")
+        with timed("subscribe with 20 of the largest samples, near the profile's quota"):
+            Client("READER", "ann").subscribe([page] * 9 + others)
 
         with timed("subscribe 500 followers"):
             crowd = [Client("READER", name) for name in CROWD]
             for reader in crowd:
-                reader.subscribe([pages[0][:10_000]])
+                reader.subscribe([page[:10_000]])
                 reader.expect("FOLLOW", "OK 0")
 
         with timed("publish the largest article, which matches everyone"):
-            press.expect(f"PUBLISH page {pages[0]}", "OK new")
+            press.expect(f"PUBLISH page {page}", "OK new")
         with timed("deliver it"):
             for reader in crowd:
-                reader.expect_match(1, "page", pages[0])
+                reader.expect_match(1, "page", page)
 
-        with timed("publish texts that are costly to normalize"):
-            press.expect("PUBLISH ligatures " + "\ufdfa" * 33_333, "OK new")
-            press.expect("PUBLISH accents a" + "\u0301\u0316" * 24_999, "OK new")
-
+        # These also make the page's words rare enough for a mark on it to show in a profile.
         with timed("publish 200 short articles"):
             for i in range(200):
                 press.expect(f"PUBLISH note{i} Notice {i} of the parish", "OK new")
 
+    # Leaving the block has killed the server.
+    with running_server("crowd"):
+        Client("PUBLISHER", "press").expect(f"PUBLISH page {page}", "OK repeat")
+
+
+def check_costly_texts():
+    with server_on_copy("crowd", "costly"), timed("publish texts that are costly to normalize"):
+        press = Client("PUBLISHER", "press")
+        press.expect("PUBLISH ligatures " + "\ufdfa" * 33_333, "OK new")
+        press.expect("PUBLISH accents a" + "\u0301\u0316" * 24_999, "OK new")
+
+    with running_server("costly"):
+        Client("PUBLISHER", "press").expect("PUBLISH ligatures " + "\ufdfa" * 33_333, "OK repeat")
+
+
+def check_marking_in_largest_profile():
+    [page] = densest_texts(1)
+    with server_on_copy("crowd", "marked"):
+        ann = Client("READER", "ann")
         ann.expect("FOLLOW", "OK 0")
-        ann.expect_match(1, "page", pages[0])
+        ann.expect_match(1, "page", page)
         with timed("show the largest profile"):
             unmarked = ann.ask("PROFILE")
         with timed("mark in the largest profile"):
             ann.expect("MARK 1 useless", "ERR full")
             ann.expect("MARK 1 useful", "OK")
 
-    # Leaving the block has killed the server.
-    with running_server("largest") as server:
-        Client("PUBLISHER", "press").expect(f"PUBLISH page {pages[0]}", "OK repeat")
+    with running_server("marked"):
         ann = Client("READER", "ann")
         ann.expect("FOLLOW", "OK 1")
-        assert ann.ask("READ 1").endswith(pages[0])
+        assert ann.ask("READ 1").endswith(page)
         ann.expect("MARKS", "OK 1=useful")
         assert ann.ask("PROFILE") != unmarked
         ann.expect("UNMARK 1", "OK")
         ann.expect("PROFILE", unmarked)
 
+
+def check_shutdown():
+    [page] = densest_texts(1)
+    with server_on_copy("crowd", "stopped") as server:
+        ann = Client("READER", "ann")
+        ann.expect("FOLLOW", "OK 0")
+        ann.expect_match(1, "page", page)
         server.terminate()
         assert ann.receive() == "BYE shutdown"
         assert server.wait(10) == 0
 
-    with running_server("largest"):
-        press = Client("PUBLISHER", "press")
-        for i in range(10):
-            press.expect(f"PUBLISH {i:0200} {pages[i]}", "OK new")
+    with running_server("stopped"):
+        Client("READER", "ann").expect("FOLLOW", "OK 1")
+
+
+def check_largest_look_back():
+    pages = densest_texts(12)
+    with server_on_copy("crowd", "searched"):
+        publish_all([(f"{i:0200}", pages[i]) for i in range(10)])
         bo = Client("READER", "bo")
         bo.subscribe(pages)
         with timed("look back with the largest profile, prefix and articles"):
@@ -209,25 +244,35 @@ def model_scores(sample, archive):
     return {reference: score(text) for reference, text in archive.items()}
 
 
-def check_large_archive():
+def publish_large_archive():
+    """Fills the folder "archive", and returns a sample and the texts by their references."""
     sample, *texts = back_issues(1 + ARCHIVE)
     articles = [(f"{1800 + i % 50}/{i}", text) for i, text in enumerate(texts)]
-    pool = concurrent.futures.ThreadPoolExecutor(16)
     with running_server("archive"), timed(f"publish {ARCHIVE} articles"):
-        list(pool.map(publish_all, [articles[i::16] for i in range(16)]))
+        publish_all(articles)
+    return sample, dict(articles)
 
-    with running_server("archive"):
-        press = Client("PUBLISHER", "press")
-        ann, bo = Client("READER", "ann"), Client("READER", "bo")
+
+def check_look_back_against_model(sample, archive):
+    with server_on_copy("archive", "modeled"):
+        ann = Client("READER", "ann")
         ann.subscribe([sample])
         with timed("look back through them, just after a restart", limit=10):
             ann.expect("LOOKBACK 100", f"OK {find_names(1, 100)}")
 
-        left = model_scores(sample, dict(articles))
+        left = model_scores(sample, archive)
         for number in range(1, 101):
             _, _, reference, score, _ = ann.ask(f"READ f{number}").split(" ", 4)
             assert abs(float(score) - max(left.values())) < 0.002
             assert abs(float(score) - left.pop(reference)) < 0.002
+
+
+def check_look_back_holds_up_nobody(sample):
+    with server_on_copy("archive", "busy"):
+        press = Client("PUBLISHER", "press")
+        ann, bo = Client("READER", "ann"), Client("READER", "bo")
+        ann.subscribe([sample])
+        ann.expect("LOOKBACK 100", f"OK {find_names(1, 100)}")  # The next has these to leave out.
 
         longest_wait = 0
         with timed("look back while others publish and read", limit=10):
@@ -240,7 +285,11 @@ def check_large_archive():
         print(f"{longest_wait:6.2f} s  their longest wait")
         assert reply.result() == f"OK {find_names(101, 200)}" and longest_wait < 1
 
-        # The last article that a search reaches keeps changing, between a perfect match and none.
+
+def check_look_back_during_corrections():
+    # The last article that a search reaches keeps changing, between a perfect match and none.
+    with server_on_copy("archive", "changing"):
+        press, bo = Client("PUBLISHER", "press"), Client("READER", "bo")
         press.expect("PUBLISH ~ Wheat", "OK new")
         bo.subscribe(["Cholera"])
         with timed("look back while an article is corrected over and over", limit=10):
@@ -289,10 +338,25 @@ def check_correction_of_old_data():
         ann.expect("PROFILE", "OK cholera=0.470")
 
 
-check_largest_inputs()
-check_largest_correction()
-check_profile_filled_by_correction()
-check_long_backlog()
-check_large_archive()
-check_data_from_before_finds()
-check_correction_of_old_data()
+def main():
+    check_subscription_over_quota()
+    check_largest_correction()
+    check_profile_filled_by_correction()
+    check_long_backlog()
+
+    check_publishing_to_a_crowd()
+    check_costly_texts()
+    check_marking_in_largest_profile()
+    check_shutdown()
+    check_largest_look_back()
+
+    sample, archive = publish_large_archive()
+    check_look_back_against_model(sample, archive)
+    check_look_back_holds_up_nobody(sample)
+    check_look_back_during_corrections()
+
+    check_data_from_before_finds()
+    check_correction_of_old_data()
+
+
+main()

@@ -5,12 +5,9 @@ import random
 
 from harness import CROWD, Client, find_names, publish_all, running_server, timed
 
-pool = concurrent.futures.ThreadPoolExecutor(16)
-
 
 def publish_numbered(texts):
-    articles = [(f"{n:05}", text) for n, text in enumerate(texts)]
-    list(pool.map(publish_all, [articles[i::16] for i in range(16)]))
+    publish_all([(f"{n:05}", text) for n, text in enumerate(texts)])
 
 
 def check_two_million_repeated_words():
@@ -59,6 +56,7 @@ def check_memory_changes_no_answer(word_size, trials):
 
     for memory, count in trials:
         title = f"{count} at once look back through words of {word_size} bytes in {memory}"
+        pool = concurrent.futures.ThreadPoolExecutor(count)
         with running_server(data, memory), timed(title):
             bo = Client("READER", "bo")
             replies = [pool.submit(look_back, new_reader()) for _ in range(count)]
