@@ -1,8 +1,8 @@
 // Searches the archive for the best articles that a reader hasn't had, and keeps them as finds.
 part of state
 
-import ./article { Clipping }
-import ./finds { Search }
+import ../article { Clipping }
+import ../finds { Search }
 
 // Reading all of the words' counts in one pass is quicker than looking each one up, if a search
 // covers more than one article in this many.

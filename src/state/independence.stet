@@ -2,7 +2,7 @@
 // this code, and `stet prove` proves it.
 part of state
 
-import ./commands { Change, Query }
+import ../commands { Change, Query }
 
 // Every change that a reader's connections make, apart from saving finds, which is an `Event`. Add
 // a case for a new one that isn't a `Change`.
