@@ -4,63 +4,24 @@ part of state
 pub State is saved_state.Stored {
   // This runs after every change, and nothing is saved if a rule is broken.
   fn rules(before: State, after: State, edit tx: saved_state.Tx) {
-    articles_stay = after.articles.all_changes(before.articles, (_, _, row) => row is not none)
-    kept_articles_stay = tx.keeps_rule("an article is never removed", articles_stay)
-    proved require kept_articles_stay
-
-    is_correction = not after.articles.all_old_rows(before.articles, _ => false)
-    corrections_are_quiet = not is_correction
-      or (after.deliveries.all_changes(before.deliveries, (_, _, _) => false)
-        and after.paces.all_changes(before.paces, (_, _, _) => false))
-    kept_corrections_are_quiet =
-      tx.keeps_rule("a correction makes no delivery and moves no threshold", corrections_are_quiet)
-    proved require kept_corrections_are_quiet
-
-    deliveries_are_fixed = after.deliveries.all_old_rows(before.deliveries, _ => false)
-    kept_deliveries_are_fixed =
-      tx.keeps_rule("a delivery is never changed or removed", deliveries_are_fixed)
-    proved require kept_deliveries_are_fixed
-
-    finds_are_fixed = after.finds.all_old_rows(before.finds, _ => false)
-    kept_finds_are_fixed = tx.keeps_rule("a find is never changed or removed", finds_are_fixed)
-    proved require kept_finds_are_fixed
-
-    thresholds_are_met = after.deliveries.all_changes(before.deliveries, ((reader, _), _, row) => {
-      row is some(delivery)
-        and before.paces.get(reader) is some(pace)
-        and delivery.threshold == pace.threshold
-        and delivery.score >= pace.threshold
-    })
-
-    kept_thresholds_are_met =
-      tx.keeps_rule("a delivery met its reader's threshold", thresholds_are_met)
-    proved require kept_thresholds_are_met
-
-    // Only one number can be the next, so a change makes at most one delivery to a reader.
-    are_first_deliveries = after.deliveries.all_changes(
-      before.deliveries,
-      ((reader, number), _, row) => {
-        row is some(delivery)
-          and number - 1 == before.mailbox(reader).matched
-          and after.articles.has(delivery.article)
-          and not before.articles.has(delivery.article)
-      },
+    enforce(edit tx, "an article is never removed", articles_stay(before, after))
+    enforce(
+      edit tx,
+      "a correction makes no delivery and moves no threshold",
+      corrections_are_quiet(before, after),
     )
-    kept_are_first_deliveries = tx.keeps_rule(
+    enforce(edit tx, "a delivery is never changed or removed", deliveries_are_fixed(before, after))
+    enforce(edit tx, "a find is never changed or removed", finds_are_fixed(before, after))
+    enforce(edit tx, "a delivery met its reader's threshold", thresholds_are_met(before, after))
+    enforce(
+      edit tx,
       "an article is matched once to a reader, as it's published",
-      are_first_deliveries,
+      are_first_deliveries(before, after),
     )
-    proved require kept_are_first_deliveries
+    enforce(edit tx, "a delivery that was sent stays sent", counts_only_rise(before, after))
 
-    counts_only_rise = after.mailboxes.all_changes(before.mailboxes, (reader, _, row) => {
-      earlier = before.mailbox(reader)
-      row is some(later) and later.matched >= earlier.matched and later.sent >= earlier.sent
-    })
-
-    kept_counts_only_rise = tx.keeps_rule("a delivery that was sent stays sent", counts_only_rise)
-    proved require kept_counts_only_rise
-
-    // The rest are proved for every change, and never run.
+    // The rest are about every reader or word, which is too much to check at each save. So they're
+    // proved for every change, and never run.
     if tx.skips_proof { return }
 
     // While a subscription lasts, its profile is what its samples and present marks give.
@@ -91,6 +52,65 @@ pub State is saved_state.Stored {
     proved require if before.is_valid() { after.is_valid() }
   }
 }
+
+// Checks a rule as each change is saved, and also has it proved. The proof shows that no command
+// can break the rule, so the check never refuses an honest request. But a proof trusts the store's
+// library, and a build needn't have been proved, so the check is what keeps a bad change off the
+// disk.
+inline fn enforce(edit tx: saved_state.Tx, name: Literal, holds: Bool) {
+  kept = tx.keeps_rule(name, holds)
+  proved require kept
+}
+
+// ## Rules that are checked and proved
+// Each reads only the rows that the change has touched.
+
+fn articles_stay(before: State, after: State) -> Bool {
+  after.articles.all_changes(before.articles, (_, _, row) => row is not none)
+}
+
+fn corrections_are_quiet(before: State, after: State) -> Bool {
+  is_correction = not after.articles.all_old_rows(before.articles, _ => false)
+  not is_correction
+    or (after.deliveries.all_changes(before.deliveries, (_, _, _) => false)
+      and after.paces.all_changes(before.paces, (_, _, _) => false))
+}
+
+fn deliveries_are_fixed(before: State, after: State) -> Bool {
+  after.deliveries.all_old_rows(before.deliveries, _ => false)
+}
+
+fn finds_are_fixed(before: State, after: State) -> Bool {
+  after.finds.all_old_rows(before.finds, _ => false)
+}
+
+fn thresholds_are_met(before: State, after: State) -> Bool {
+  after.deliveries.all_changes(before.deliveries, ((reader, _), _, row) => {
+    row is some(delivery)
+      and before.paces.get(reader) is some(pace)
+      and delivery.threshold == pace.threshold
+      and delivery.score >= pace.threshold
+  })
+}
+
+// Only one number can be the next, so a change makes at most one delivery to a reader.
+fn are_first_deliveries(before: State, after: State) -> Bool {
+  after.deliveries.all_changes(before.deliveries, ((reader, number), _, row) => {
+    row is some(delivery)
+      and number - 1 == before.mailbox(reader).matched
+      and after.articles.has(delivery.article)
+      and not before.articles.has(delivery.article)
+  })
+}
+
+fn counts_only_rise(before: State, after: State) -> Bool {
+  after.mailboxes.all_changes(before.mailboxes, (reader, _, row) => {
+    earlier = before.mailbox(reader)
+    row is some(later) and later.matched >= earlier.matched and later.sent >= earlier.sent
+  })
+}
+
+// ## What's true of every saved state
 
 spec fn State.is_valid(self) -> Bool {
   every reader: Reader {
