@@ -1,5 +1,6 @@
 // The stored data. Its parts, in state/, have the rules and each kind of change.
-part state/correcting, state/independence, state/looking_back, state/rules
+part state/correcting, state/independence, state/looking_back, state/marking, state/rules
+part state/subscribing
 
 import server/saved_state
 import server/store
@@ -13,7 +14,6 @@ import ./rejection { Rejection }
 import ./terms { Terms }
 
 const words_per_delivery = 5
-const words_per_summary = 20
 const letters_per_batch = 8  // One save covers this many, and each may hold a whole page.
 
 // The name that goes with a reader's token.
@@ -40,193 +40,6 @@ pub State is store.Tables
 pub const database = saved_state.Database<State>.new()
 
 pub fn State.new() -> State { State {} }
-
-// ## Subscriptions
-
-spec fn State.is_subscribed(self, reader: Reader) -> Bool { @profiles.row(reader) is not none }
-
-// Whether everything but this reader's profile and pace is as it was.
-spec fn State.changed_only_subscription(self, was: State, reader: Reader) -> Bool {
-  identical(self, State { ..was, profiles: @profiles, paces: @paces }) and every other: Reader {
-    other == reader
-      or (identical(@profiles.row(other), was.profiles.row(other))
-        and @paces.row(other) == was.paces.row(other))
-  }
-}
-
-pub fn State.subscribe(edit self, reader: Reader, profile: Profile, wanted: Wanted) {
-  claim @changed_only_subscription(old self, reader)
-  claim if (old self).is_subscribed(reader) {
-    fails Rejection.subscribed
-  } else if not profile.is_within_quota() {
-    fails Rejection.full
-  } else {
-    succeeds
-      and identical(@profiles.row(reader), some(profile))
-      and @paces.row(reader) == Pace(wanted)
-  }
-
-  if @profiles.has(reader) { fail Rejection.subscribed }
-  if not profile.is_within_quota() { fail Rejection.full }
-  @profiles.put(reader, profile)
-  @paces.put(reader, Pace(wanted))
-}
-
-pub fn State.unsubscribe(edit self, reader: Reader) {
-  claim @changed_only_subscription(old self, reader)
-  claim succeeds == (old self).is_subscribed(reader)
-  claim if succeeds { not @is_subscribed(reader) and @paces.row(reader) is none }
-
-  if not @profiles.has(reader) { fail Rejection.unsubscribed }
-  @profiles.remove(reader)
-  @paces.remove(reader)
-}
-
-pub fn State.set_wanted(edit self, reader: Reader, wanted: Wanted) {
-  claim @changed_only_subscription(old self, reader)
-  claim identical(@profiles, old @profiles)
-  claim if (old @paces).row(reader) is some(earlier) {
-    succeeds
-      and @paces.row(reader) is some(later)
-      and later.wanted == wanted
-      and later.threshold == earlier.threshold
-  } else {
-    fails Rejection.unsubscribed
-  }
-
-  if not @paces.update(reader, pace => { pace.wanted = wanted }) { fail Rejection.unsubscribed }
-}
-
-pub fn State.pace(self, reader: Reader) -> Pace {
-  @paces.get(reader) else fail Rejection.unsubscribed
-}
-
-pub fn State.profile(self, reader: Reader) -> Profile {
-  @profiles.get(reader) else fail Rejection.unsubscribed
-}
-
-pub fn State.top_words(self, reader: Reader) -> List<(Text, F64)> {
-  claim if @profiles.row(reader) is some(own) {
-    counts = own.liked_words().map(word => @exact_count(word))
-    succeeds and identical(result, own.top_words(20, counts, @articles.count_in(:all)))
-  } else {
-    fails Rejection.unsubscribed
-  }
-
-  profile = @profile(reader)
-  profile.top_words(words_per_summary, @counts_with(profile.liked_words()), @articles.size())
-}
-
-// ## Marks
-
-// Whether the reader's profile holds these samples, and the words of each article that they have
-// marked, and nothing else.
-spec fn State.has_learned(self, reader: Reader, samples: [Terms]) -> Bool {
-  @profiles.row(reader) is some(profile) and every archive: Archive {
-    if @is_archived(reader, archive) { profile.is_learned_from(samples, archive) }
-  }
-}
-
-// The reference of the reader's delivery, whether sent or waiting, or of their find.
-spec fn State.reference_of(self, reader: Reader, label: Label) -> Reference? {
-  match label {
-    :delivery(number) => @deliveries.row((reader, number))?.article
-    :find(number) => @finds.row((reader, number))?.article
-  }
-}
-
-// Whether the archive has the words of each of the reader's deliveries and finds, under its label.
-spec fn State.is_archived(self, reader: Reader, archive: Archive) -> Bool {
-  every label: Label {
-    if @reference_of(reader, label) is some(reference)
-        and @articles.row(reference) is some(article) {
-      archive.get(label) == article.terms
-    }
-  }
-}
-
-spec fn State.mark_on(self, reader: Reader, label: Label) -> Verdict? {
-  (try @profiles.row(reader)).marks.get(label)
-}
-
-spec fn State.can_mark(self, reader: Reader, label: Label) -> Bool {
-  @is_subscribed(reader) and match label {
-    :delivery(number) => @mailboxes.row(reader) is some(mailbox) and 1 <= number <= mailbox.sent
-    :find(number) => @finds.row((reader, number)) is not none
-  }
-}
-
-// Whether this is now the mark on one delivery or find, and the reader's profile has followed suit.
-spec fn State.has_set_mark(self, was: State, reader: Reader, label: Label, mark: Verdict?) -> Bool {
-  @mark_on(reader, label) == mark
-    and every other: Label {
-      other == label or @mark_on(reader, other) == was.mark_on(reader, other)
-    }
-    and every samples: List<Terms> {
-      if was.has_learned(reader, samples) { @has_learned(reader, samples) }
-    }
-}
-
-spec fn State.would_outgrow(self, reader: Reader, label: Label, verdict: Verdict) -> Bool {
-  was = @profiles.row(reader) else return false
-  reference = @reference_of(reader, label) else return false
-  article = @articles.row(reference) else return false
-  var marked = copy was
-  marked.mark(label, article.terms, verdict)
-  marked.has_outgrown(was)
-}
-
-pub fn State.mark(edit self, reader: Reader, label: Label, verdict: Verdict) {
-  claim @changed_only_subscription(old self, reader)
-  claim identical(@paces, old @paces)
-  claim (succeeds or fails Rejection.full) == (old self).can_mark(reader, label)
-  claim if succeeds { @has_set_mark(old self, reader, label, verdict) }
-  claim if succeeds {
-    @profiles.row(reader) is some(marked)
-      and (old @profiles).row(reader) is some(was)
-      and not marked.has_outgrown(was)
-  }
-
-  claim if fails Rejection.full { (old self).would_outgrow(reader, label, verdict) }
-
-  // It's always safe to retry.
-  claim if (old self).can_mark(reader, label) and (old self).mark_on(reader, label) == verdict {
-    succeeds and identical(self, old self)
-  }
-
-  var profile = @profile(reader)
-  article = @terms_to_mark(reader, label)
-  if profile.marks.get(label) == verdict { return }
-
-  // A correction may already have taken it past the quota.
-  earlier_size = profile.size()
-  profile.mark(label, article, verdict)
-  if not profile.is_within_quota() and profile.size() > earlier_size { fail Rejection.full }
-  @profiles.put(reader, profile)
-}
-
-pub fn State.unmark(edit self, reader: Reader, label: Label) {
-  claim @changed_only_subscription(old self, reader)
-  claim identical(@paces, old @paces)
-  claim succeeds == (old self).can_mark(reader, label)
-  claim if succeeds { @has_set_mark(old self, reader, label, none) }
-
-  var profile = @profile(reader)
-  profile.unmark(label, @terms_to_mark(reader, label))
-  @profiles.put(reader, profile)
-}
-
-fn State.terms_to_mark(self, reader: Reader, label: Label) -> Terms {
-  reference = match label {
-    :delivery(number) => {
-      @check_sent(reader, number)
-      @delivery(reader, number).article
-    }
-    :find(number) => @find(reader, number).article
-  }
-
-  @article(reference).terms
-}
 
 // ## Publishing
 
