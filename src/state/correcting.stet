@@ -62,48 +62,6 @@ spec fn State.has_replaced(
     and @has_recounted(was, earlier.terms, article.terms)
 }
 
-spec fn State.has_recounted(self, was: State, earlier: Terms, later: Terms) -> Bool {
-  every word: Text {
-    @exact_count(word)
-      == was.exact_count(word) - one_if(earlier.has(word)) + one_if(later.has(word))
-  }
-}
-
-spec fn one_if(condition: Bool) -> Int {
-  if condition { 1 } else { 0 }
-}
-
-fn State.recount(edit self, earlier: Terms, later: Terms) {
-  claim identical(self, State { ..old self, articles_with_word: @articles_with_word })
-  claim @has_recounted(old self, earlier, later)
-
-  for word, _ in earlier {
-    invariant every other: Text {
-      is_gone = earlier.has(other) and not later.has(other)
-      @exact_count(other)
-        == (old self).exact_count(other) - one_if(is_gone and not _rest.has(other))
-    }
-
-    if not later.has(word) { @add_to_count(word, -1) }
-  }
-
-  spec halfway = self
-  for word, _ in later {
-    invariant every other: Text {
-      is_new = later.has(other) and not earlier.has(other)
-      @exact_count(other) == halfway.exact_count(other) + one_if(is_new and not _rest.has(other))
-    }
-
-    if not earlier.has(word) { @add_to_count(word, 1) }
-  }
-}
-
-// A word that's no longer in any article leaves no row behind.
-fn State.add_to_count(edit self, word: Str, step: Int) {
-  count = @count_with(word) + step
-  if count == 0 { @articles_with_word.remove(word) } else { @articles_with_word.put(word, count) }
-}
-
 // Publishes a bad scan and corrects it, and in another copy of the state publishes the good text
 // at once. Every word is then as rare in both. Nothing calls this, and `stet prove` proves it.
 pub fn correction_is_like_publishing(

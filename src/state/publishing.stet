@@ -30,14 +30,7 @@ pub fn State.publish(edit self, reference: Reference, article: Article) -> Publi
   }
 
   @articles.insert(reference, article)
-  for word, _ in article.terms {
-    invariant every other: Text {
-      is_done = article.terms.has(other) and not _rest.has(other)
-      @exact_count(other) == (old self).exact_count(other) + if is_done { 1 } else { 0 }
-    }
-
-    @articles_with_word.put(word, @count_with(word) + 1)
-  }
+  @recount(Terms(), article.terms)
 
   counts = @counts_with(article.terms.keys())
   @offer_to_all(reference, terms.weighted_by_rarity(article.terms, counts, @articles.size()))
@@ -49,19 +42,11 @@ spec fn State.has_added(self, was: State, reference: Reference, article: Article
   identical(@articles.row(reference), some(article))
     and @articles.differs_only_at(was.articles, reference)
     and every word: Text {
-      @exact_count(word) == was.exact_count(word) + if article.terms.has(word) { 1 } else { 0 }
+      @exact_count(word) == was.exact_count(word) + one_if(article.terms.has(word))
     }
 }
 
-spec fn State.exact_count(self, word: Str) -> Int { @articles_with_word.row(word) else 0 }
-
-fn State.count_with(self, word: Str) -> Int { @articles_with_word.get(word) else 0 }
-
-fn State.counts_with(self, words: [Text]) -> List<Int> {
-  claim result == words.map(word => @exact_count(word))
-
-  words.map(word => @count_with(word))
-}
+// ## Offering
 
 fn State.offer_to_all(edit self, article: Reference, weighted: Terms) {
   claim every reader: Reader { @was_offered(old self, reader, article, weighted) }

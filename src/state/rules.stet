@@ -153,14 +153,6 @@ spec fn State.has_no_article_twice(self, reader: Reader) -> Bool {
   }
 }
 
-// Whether each word's count is the number of articles that have it now. Rarity then depends on
-// their present texts alone, and not on what they said before.
-spec fn State.has_true_counts(self) -> Bool {
-  every word: Text {
-    @exact_count(word) == @articles.sum(saved => one_if(saved.terms.has(word)))
-  }
-}
-
 spec fn State.is_scrap(self, reference: Reference) -> Bool {
   @articles.row(reference) is some(saved) and terms.is_scrap(saved.terms)
 }
