@@ -1,6 +1,6 @@
 // The stored data. Its parts, in state/, have the rules and each kind of change.
-part state/correcting, state/counting, state/independence, state/looking_back, state/marking
-part state/publishing, state/rules, state/sending, state/subscribing
+part state/correcting, state/counting, state/finding, state/held_counts, state/independence
+part state/marking, state/publishing, state/rules, state/searching, state/sending, state/subscribing
 
 import server/saved_state
 import server/store
