@@ -12,6 +12,7 @@ import server/saved_state
 import server/saved_state_disk
 import ./commands
 import ./following
+import ./looking_back
 import ./mailbox { Mailbox }
 import ./publisher
 import ./reader
@@ -36,7 +37,7 @@ claim never uses State.unsubscribe except [commands.apply]
 claim never uses State.set_wanted except [commands.apply]
 claim never uses State.mark except [commands.apply]
 claim never uses State.unmark except [commands.apply]
-claim never uses State.add_finds except [reader.look_back]
+claim never uses State.add_finds except [looking_back.look_back]
 
 data Options is cli.Cli {
   listen: net.Address,  // where clients connect

@@ -3,6 +3,7 @@
 import ./article { Article }
 import ./finds { Search }
 import ./label { Label }
+import ./looking_back { max_held }
 import ./profile { Profile, Verdict }
 import ./rejection { Rejection }
 import ./state { State }
@@ -155,7 +156,7 @@ fn Both.correct(edit self, reference: Str, text: Str) {
 fn Both.look_back(edit self, person: Person, search: Search) {
   edit reader = @readers[Int(person)]
   if reader.samples.is_empty() {
-    expect @state.search(person.name, search) fails Rejection.unsubscribed
+    expect @state.search(person.name, search, max_held) fails Rejection.unsubscribed
     return
   }
 
@@ -167,7 +168,7 @@ fn Both.look_back(edit self, person: Person, search: Search) {
     }
   }
 
-  numbers = @state.add_finds(person.name, @state.search(person.name, search))
+  numbers = @state.add_finds(person.name, @state.search(person.name, search, max_held))
   expect numbers.size <= search.count
   for number in numbers {
     (find, shown) = @state.find_with_text(person.name, number)

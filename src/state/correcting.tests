@@ -1,3 +1,5 @@
+import ../looking_back { max_held }
+
 const scans = ["Cbolera at Leith", "Cholera at Leith", "Cholera, cholera!", "Wheat", "* * *"]
 
 type Scan = Int where 0 <= it < 5
@@ -41,7 +43,7 @@ test "a correction changes only the marks on its own article, whatever their lab
   state.print("b", "Flood at the rnill")
   for (reader, sample) in [("ann", "Fire"), ("bo", "Flood"), ("cy", "Fire")] {
     state.subscribe_to(reader, sample)
-    _ = state.add_finds(reader, state.search(reader, Search { count: 1 }))
+    _ = state.add_finds(reader, state.search(reader, Search { count: 1 }, max_held))
   }
 
   for reader in ["ann", "bo"] { state.mark(reader, :find(1), :useful) }

@@ -1,4 +1,5 @@
 // Breaks each rule on purpose, which the commands never do.
+import ../looking_back { max_held }
 import ../profile { Score }
 
 // Returns whether the rules allow this edit, once Ann has found "older" and been matched with
@@ -7,7 +8,7 @@ fn is_allowed(make_edit: fn(edit State)) -> Bool {
   var before = State {}
   before.print("older", "Fire")
   before.subscribe_to("ann", "Fire")
-  _ = before.add_finds("ann", before.search("ann", Search { count: 1 }))
+  _ = before.add_finds("ann", before.search("ann", Search { count: 1 }, max_held))
   before.print("old", "Fire")
 
   var after = copy before, tx = saved_state.fake_tx("", Moment.epoch())

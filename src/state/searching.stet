@@ -3,10 +3,6 @@ part of state
 
 import ../finds { Search }
 
-// The most counts that a search holds in memory. It's the most words that 20,000 articles of 200
-// words can repeat.
-pub const max_held = 2_000_000
-
 // Whether they're in order, and no candidate that's left out would have had a place.
 spec fn State.are_best(self, reader: Reader, search: Search, best: [Find]) -> Bool {
   best.size <= search.count
@@ -46,10 +42,10 @@ spec fn State.weighted_now(self, saved: Terms) -> Terms {
   terms.weighted_by_rarity(saved, counts, @articles.count_in(:all))
 }
 
-// Returns them from the best down. It reads every article under the prefix, so call it on a
+// Returns the finds from the best down. It reads every article under the prefix, so call it on a
 // snapshot, and not in a change, which would hold up every other. It holds up to `held` words'
 // counts in memory, which changes only its speed.
-pub fn State.search(self, reader: Reader, search: Search, held: Size = max_held) -> List<Find> {
+pub fn State.search(self, reader: Reader, search: Search, held: Size) -> List<Find> {
   claim if @is_subscribed(reader) {
     succeeds and @are_best(reader, search, result)
   } else {

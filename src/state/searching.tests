@@ -1,5 +1,7 @@
+import ../looking_back { max_held }
+
 fn State.best_for_ann(self, search: Search) -> List<Reference> {
-  @search("ann", search).map(find => find.article)
+  @search("ann", search, max_held).map(find => find.article)
 }
 
 test "a search puts higher scores first, and equal ones in the byte order of their references" {
@@ -45,7 +47,7 @@ test "a search gives the latest article the very score and words that a delivery
   state.subscribe_to("ann", "Fire at the cotton mill in the night")
 
   Delivery { article, score, words, .. } = state.delivery("bo", 1)
-  expect state.search("ann", Search { count: 1, prefix: "1849" })
+  expect state.search("ann", Search { count: 1, prefix: "1849" }, max_held)
     == [Find { article, score, words }]
 }
 
@@ -57,10 +59,10 @@ test "a narrow search gives the same scores as a broad one, which reads the coun
 
   state.subscribe_to("ann", "Smoke street7 noise20")
 
-  broad = state.search("ann", Search { count: 100 })
+  broad = state.search("ann", Search { count: 100 }, max_held)
   expect broad.size == 28  // Number 15 has the street but no smoke.
   for find in broad {
-    expect state.search("ann", Search { count: 100, prefix: find.article }) == [find]
+    expect state.search("ann", Search { count: 100, prefix: find.article }, max_held) == [find]
   }
 
   // However few of the 22 repeated words' counts it holds, it looks up the rest.
@@ -77,6 +79,6 @@ test "a search finds a score of exactly 0.02, and nothing lower" {
   state.print("below", "Flood")
   state.print("wordless", "* * *")
   state.subscribe("ann", Profile([Terms.of_pairs([("fire", 200), ("flood", 199)])]), 10)
-  expect state.search("ann", Search { count: 100 })
+  expect state.search("ann", Search { count: 100 }, max_held)
     == [Find { article: "at", score: 20_000, words: ["fire"] }]
 }
