@@ -2,7 +2,10 @@
 import ./article { Reference }
 import ./profile { Score }
 
-pub const min_score = 20_000  // whatever the reader's threshold is
+// Below this, an article shares little but common words, whatever the reader's threshold is.
+// pace.min_threshold has the same value for the same reason. They're two settings because that one
+// also limits every saved threshold, and this one can change without touching saved data.
+pub const min_score = 20_000
 
 pub type Count = Int where 1 <= it <= 100
 

@@ -10,7 +10,7 @@ const step = 5_000
 const first_threshold = 100_000
 
 // Below this, an article shares little but common words. A reader gets fewer than they want rather
-// than those.
+// than those. A look back has a floor of its own, finds.min_score.
 const min_threshold = 20_000
 
 pub type Wanted = Int where 1 <= it <= period
