@@ -1,6 +1,8 @@
 // What a reader calls an article that they've had: "4" for a delivery, and "f4" for a find.
 import server/store
-import ./mailbox { Number }
+
+// A reader's deliveries are numbered from 1, with no gaps. So are their finds, separately.
+pub type Number = Int
 
 pub type Label = delivery(Number) | find(Number)
 

@@ -2,10 +2,8 @@
 // number is used twice.
 import server/store
 import ./article { Clipping, Reference }
+import ./label { Number }
 import ./profile { Score }
-
-// Each reader's deliveries are numbered from 1, with no gaps.
-pub type Number = Int
 
 pub data Delivery {
   article: Reference,

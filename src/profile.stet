@@ -4,8 +4,7 @@
 // side of a comparison, so a profile doesn't depend on what had been published when it was made,
 // or on the order of its marks.
 import server/store
-import ./label { Label }
-import ./mailbox { Number }
+import ./label { Label, Number }
 import ./terms { Terms }
 
 // In millionths, so an article that's just like the samples scores close to `perfect_score`.

@@ -1,8 +1,8 @@
 // The wording of the lines that the server sends.
 import error
 import ./finds { Find }
-import ./label { Label }
-import ./mailbox { Letter, Mailbox, Number }
+import ./label { Label, Number }
+import ./mailbox { Letter, Mailbox }
 import ./pace { Pace }
 import ./profile { Profile, Score }
 import ./rejection { Rejection }

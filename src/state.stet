@@ -6,8 +6,8 @@ import server/saved_state
 import server/store
 import ./article { Article, Reference }
 import ./finds { Find }
-import ./label { Label }
-import ./mailbox { Delivery, Follower, Letter, Mailbox, Number }
+import ./label { Label, Number }
+import ./mailbox { Delivery, Follower, Letter, Mailbox }
 import ./pace { Pace, Wanted }
 import ./profile { Archive, Profile, Verdict }
 import ./rejection { Rejection }
@@ -29,8 +29,6 @@ pub type State {
 
   mailboxes: store.Table<Reader, Mailbox> = store.Table(),
   deliveries: store.Table<(Reader, Number), Delivery, store.OnDisk> = store.Table(),
-
-  // Each reader's are numbered from 1, with no gaps, and apart from their deliveries.
   finds: store.Table<(Reader, Number), Find, store.OnDisk> = store.Table(),
 }
 
