@@ -35,12 +35,8 @@ pub fn apply(edit state: State, reader: Reader, change: Change) {
 pub fn answer(state: State, reader: Reader, query: Query) -> Text {
   match query {
     :status => replies.status(state.pace(reader), state.mailbox(reader))
-    :reread(:delivery(number)) => "OK {replies.describe(state.sent_letter(reader, number))}"
-    :reread(:find(number)) => {
-      (find, text) = state.find_with_text(reader, number)
-      replies.find(number, find, text)
-    }
-    :finds => "OK {state.find_count(reader)}"
+    :reread(label) => replies.reread(state.reread(reader, label))
+    :finds => replies.count(state.find_count(reader))
     :marks => replies.marks(state.profile(reader))
     :profile => replies.top_words(state.top_words(reader))
   }

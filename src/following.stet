@@ -3,7 +3,8 @@ import error
 import server/listener
 import server/rules
 import server/saved_state
-import ./mailbox { Follower, Letter }
+import ./letter { Letter }
+import ./mailbox { Follower }
 import ./protocol
 import ./replies
 import ./state { database, Reader, State }

@@ -1,7 +1,7 @@
 // A reader's deliveries, and how far they have been sent. They outlast a subscription, so that no
 // number is used twice.
 import server/store
-import ./article { Clipping, Reference }
+import ./article { Reference }
 import ./label { Number }
 import ./profile { Score }
 
@@ -11,9 +11,6 @@ pub data Delivery {
   threshold: Score,   // the reader's, when the article was published
   words: List<Text>,  // those that counted most, from the strongest down
 }
-
-// A delivery as its reader sees it.
-pub data Letter { number: Number, delivery: Delivery, text: Clipping }
 
 // Stands for one FOLLOW command. Only a reader's latest is sent anything, or a connection that has
 // silently died could swallow deliveries.

@@ -129,10 +129,10 @@ fn Both.publish(edit self, text: Str) {
     } else {
       [letter] = letters else panic("an article arrived twice")
       reader.delivered.push(reference)
-      expect letter.number == reader.delivered.size
-      expect letter.delivery.article == reference and letter.text == text
-      expect (F64(letter.delivery.score) / 1e6 - score).abs() < rounding
-      expect F64(letter.delivery.score) / 1e6 > reader.threshold - 1e-9
+      expect letter.label == :delivery(reader.delivered.size)
+      expect letter.article == reference and letter.text == text
+      expect (F64(letter.score) / 1e6 - score).abs() < rounding
+      expect F64(letter.score) / 1e6 > reader.threshold - 1e-9
       reader.threshold += 0.005
     }
 
@@ -171,10 +171,10 @@ fn Both.look_back(edit self, person: Person, search: Search) {
   numbers = @state.add_finds(person.name, @state.search(person.name, search, max_held))
   expect numbers.size <= search.count
   for number in numbers {
-    (find, shown) = @state.find_with_text(person.name, number)
+    find = @state.reread(person.name, :find(number))
     (text, score) = left.swap_remove(find.article) else panic("it was had, or has another prefix")
     reader.found.push(find.article)
-    expect number == reader.found.size and shown == text
+    expect number == reader.found.size and find.text == text
     expect (F64(find.score) / 1e6 - score).abs() < rounding and find.score >= 20_000
     expect left.all((_, other) => other.1 < score + rounding)
   }

@@ -81,7 +81,7 @@ fn Session.add_sample(edit self, text: Clipping) -> Text {
   if @samples.size >= max_samples { fail Rejection.full }
   if terms.of(text).is_empty() { fail Rejection.empty }
   @samples.push(text)
-  "OK {@samples.size}"
+  replies.count(@samples.size)
 }
 
 fn Session.subscribe(edit self, wanted: Wanted) -> Text {
@@ -107,7 +107,7 @@ fn Session.subscribe(edit self, wanted: Wanted) -> Text {
 fn Session.follow(edit self) -> Text {
   (follower, sent) = database.change(rules.no_caller(), (state, _) => state.follow(@reader))
   @follower = follower
-  "OK {sent}"
+  replies.count(sent)
 }
 
 // Returns the reply once the change is on disk.

@@ -1,8 +1,8 @@
 // The wording of the lines that the server sends.
 import error
-import ./finds { Find }
 import ./label { Label, Number }
-import ./mailbox { Letter, Mailbox }
+import ./letter { Letter }
+import ./mailbox { Mailbox }
 import ./pace { Pace }
 import ./profile { Profile, Score }
 import ./rejection { Rejection }
@@ -20,6 +20,8 @@ pub fn or_error(respond: fn() -> Text fails Rejection | error.Error) -> Text {
   }
 }
 
+pub fn count(number: Int) -> Text { "OK {number}" }
+
 pub fn status(pace: Pace, mailbox: Mailbox) -> Text {
   counts = "matched={mailbox.matched} sent={mailbox.sent}"
   "OK wanted={pace.wanted} threshold={decimal(pace.threshold)} {counts}"
@@ -34,23 +36,18 @@ pub fn top_words(words: [(Text, F64)]) -> Text {
   "OK{words.map(((word, weight)) => " {word}={weight.to_fixed(3)}").join("")}"
 }
 
-pub fn match_line(letter: Letter) -> Text { "MATCH {describe(letter)}\n" }
-
-// What follows MATCH, or the OK of a READ.
-pub fn describe(letter: Letter) -> Text {
-  Letter { number, delivery, text } = letter
-  scores = "{decimal(delivery.score)} {decimal(delivery.threshold)}"
-  "{number} {delivery.article} {scores} {delivery.words.join(",")} {text}"
-}
-
 pub fn new_finds(numbers: [Number]) -> Text {
   "OK{numbers.map(number => " {Label.find(number)}").join("")}"
 }
 
-// It has a delivery's fields, with a dash for the threshold.
-pub fn find(number: Number, found: Find, text: Str) -> Text {
-  Find { article, score, words } = found
-  "OK {Label.find(number)} {article} {decimal(score)} - {words.join(",")} {text}"
+pub fn reread(letter: Letter) -> Text { "OK {fields(letter)}" }
+
+pub fn match_line(letter: Letter) -> Text { "MATCH {fields(letter)}\n" }
+
+fn fields(letter: Letter) -> Text {
+  Letter { label, article, score, threshold, words, text } = letter
+  met = threshold.map(decimal) else "-"
+  "{label} {article} {decimal(score)} {met} {words.join(",")} {text}"
 }
 
 fn decimal(score: Score) -> Text {

@@ -1,13 +1,15 @@
 // The stored data. Its parts, in state/, have the rules and each kind of change.
 part state/correcting, state/counting, state/finding, state/held_counts, state/independence
-part state/marking, state/publishing, state/rules, state/searching, state/sending, state/subscribing
+part state/marking, state/publishing, state/reading, state/rules, state/searching, state/sending
+part state/subscribing
 
 import server/saved_state
 import server/store
 import ./article { Article, Reference }
 import ./finds { Find }
 import ./label { Label, Number }
-import ./mailbox { Delivery, Follower, Letter, Mailbox }
+import ./letter { Letter }
+import ./mailbox { Delivery, Follower, Mailbox }
 import ./pace { Pace, Wanted }
 import ./profile { Archive, Profile, Verdict }
 import ./rejection { Rejection }

@@ -1,4 +1,5 @@
 // The helpers that the tests in state/ share.
+import ./article { Clipping }
 
 fn State.subscribe_to(edit self, reader: Reader, sample: Str) {
   @subscribe(reader, Profile([terms.of(sample)]), 10)

@@ -156,15 +156,6 @@ fn State.marked_label(self, reader: Reader, reference: Reference) -> Label? {
   found
 }
 
-fn State.labeled(self, reader: Reader, label: Label) -> Reference? {
-  claim result == @reference_of(reader, label)
-
-  match label {
-    :delivery(number) => @deliveries.get((reader, number))?.article
-    :find(number) => @finds.get((reader, number))?.article
-  }
-}
-
 // A profile that held just its samples and marks still does, by the corrected article's words.
 proof fn correction_keeps_learning(
   was: State,

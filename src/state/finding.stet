@@ -1,8 +1,6 @@
 // Keeps the results of a search as the reader's finds.
 part of state
 
-import ../article { Clipping }
-
 pub fn State.find_count(self, reader: Reader) -> Int { @finds.count_under(reader) }
 
 // Whether everything but this reader's finds is as it was, including every threshold.
@@ -80,18 +78,4 @@ fn State.add_find(edit self, reader: Reader, number: Number, find: Find) {
 
   if not @articles.has(find.article) { panic("an article is never removed") }
   @finds.insert((reader, number), find)
-}
-
-pub fn State.find_with_text(self, reader: Reader, number: Number) -> (Find, Clipping) {
-  claim succeeds == (@finds.row((reader, number)) is not none)
-  claim if succeeds {
-    @finds.row((reader, number)) == result.0 and @articles.row(result.0.article)?.text == result.1
-  }
-
-  find = @find(reader, number)
-  (find, @article(find.article).text)
-}
-
-fn State.find(self, reader: Reader, number: Number) -> Find {
-  @finds.get((reader, number)) else fail Rejection.missing
 }

@@ -9,14 +9,6 @@ spec fn State.has_learned(self, reader: Reader, samples: [Terms]) -> Bool {
   }
 }
 
-// The reference of the reader's delivery, whether sent or waiting, or of their find.
-spec fn State.reference_of(self, reader: Reader, label: Label) -> Reference? {
-  match label {
-    :delivery(number) => @deliveries.row((reader, number))?.article
-    :find(number) => @finds.row((reader, number))?.article
-  }
-}
-
 // Whether the archive has the words of each of the reader's deliveries and finds, under its label.
 spec fn State.is_archived(self, reader: Reader, archive: Archive) -> Bool {
   every label: Label {
@@ -32,10 +24,7 @@ spec fn State.mark_on(self, reader: Reader, label: Label) -> Verdict? {
 }
 
 spec fn State.can_mark(self, reader: Reader, label: Label) -> Bool {
-  @is_subscribed(reader) and match label {
-    :delivery(number) => @mailboxes.row(reader) is some(mailbox) and 1 <= number <= mailbox.sent
-    :find(number) => @finds.row((reader, number)) is not none
-  }
+  @is_subscribed(reader) and @can_read(reader, label)
 }
 
 // Whether this is now the mark on one delivery or find, and the reader's profile has followed suit.
@@ -99,13 +88,6 @@ pub fn State.unmark(edit self, reader: Reader, label: Label) {
 }
 
 fn State.terms_to_mark(self, reader: Reader, label: Label) -> Terms {
-  reference = match label {
-    :delivery(number) => {
-      @check_sent(reader, number)
-      @delivery(reader, number).article
-    }
-    :find(number) => @find(reader, number).article
-  }
-
-  @article(reference).terms
+  @check_readable(reader, label)
+  @article(@labeled(reader, label) else panic("a readable label has a row")).terms
 }

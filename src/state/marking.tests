@@ -8,7 +8,7 @@ fn profile_with_words(count: Size) -> Profile {
 
 // Ann's profile has room for this many more words and marks. It has none of the words of "a", which
 // has this text, or of "b", which is "Fire".
-fn near_quota(room: Size, text: Clipping) -> State {
+fn near_quota(room: Size, text: article.Clipping) -> State {
   var state = State {}
   state.subscribe("ann", profile_with_words(quota - room), 10)
   state.print("a", text)

@@ -46,7 +46,7 @@ test "a search gives the latest article the very score and words that a delivery
   state.print("1849", "Fire! Fire and smoke in the night at the cotton mill")
   state.subscribe_to("ann", "Fire at the cotton mill in the night")
 
-  Delivery { article, score, words, .. } = state.delivery("bo", 1)
+  Letter { article, score, words, .. } = state.letter("bo", :delivery(1))
   expect state.search("ann", Search { count: 1, prefix: "1849" }, max_held)
     == [Find { article, score, words }]
 }

@@ -37,7 +37,7 @@ pub fn State.take_unsent(edit self, reader: Reader, follower: Follower) -> List<
     letters.size == min(earlier.matched - earlier.sent, letters_per_batch)
       and @mailbox(reader).sent == earlier.sent + letters.size
       and every i in 0..letters.size {
-        letters[i].number == earlier.sent + 1 + i and @is_letter_to(reader, letters[i])
+        letters[i].label == :delivery(earlier.sent + 1 + i) and @is_letter_to(reader, letters[i])
       }
   } else {
     identical(self, old self)
@@ -50,34 +50,5 @@ pub fn State.take_unsent(edit self, reader: Reader, follower: Follower) -> List<
   if mailbox.follower != follower { return none }
   numbers = mailbox.take_unsent(letters_per_batch)
   @mailboxes.put(reader, mailbox)
-  numbers.map(number => @letter(reader, number))
-}
-
-// Whether it shows this reader's own delivery of that number, with its article's text.
-spec fn State.is_letter_to(self, reader: Reader, letter: Letter) -> Bool {
-  @deliveries.row((reader, letter.number)) == letter.delivery
-    and @articles.row(letter.delivery.article) is some(article)
-    and article.text == letter.text
-}
-
-pub fn State.sent_letter(self, reader: Reader, number: Number) -> Letter {
-  claim succeeds == (1 <= number <= @mailbox(reader).sent)
-  claim if succeeds { result.number == number and @is_letter_to(reader, result) }
-
-  @check_sent(reader, number)
-  @letter(reader, number)
-}
-
-// A delivery that's still waiting can't be seen, or it would arrive again when it's sent.
-fn State.check_sent(self, reader: Reader, number: Number) {
-  if not (1 <= number <= @mailbox(reader).sent) { fail Rejection.missing }
-}
-
-fn State.letter(self, reader: Reader, number: Number) -> Letter {
-  delivery = @delivery(reader, number)
-  Letter { number, delivery, text: @article(delivery.article).text }
-}
-
-fn State.delivery(self, reader: Reader, number: Number) -> Delivery {
-  @deliveries.get((reader, number)) else panic("deliveries are numbered with no gaps")
+  numbers.map(number => @letter(reader, :delivery(number)))
 }
