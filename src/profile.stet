@@ -3,6 +3,8 @@
 // A profile keeps only integer sums of its clippings' weights. Rarity is applied to the article's
 // side of a comparison, so a profile doesn't depend on what had been published when it was made,
 // or on the order of its marks.
+part profile/learning
+
 import server/store
 import ./label { Label, Number }
 import ./terms { Terms }
@@ -10,9 +12,6 @@ import ./terms { Terms }
 // In millionths, so an article that's just like the samples scores close to `perfect_score`.
 pub type Score = Int
 pub const perfect_score = 1_000_000
-
-// A quota, since every profile is in memory. It's enough for several thousand marks.
-const max_words_and_marks = 250_000
 
 pub type Verdict = useful | useless
 
@@ -47,21 +46,6 @@ pub type Profile {
   pub readonly marks: Map<Label, Verdict> = Map(),
 }
 
-pub Profile is store.Row {
-  version = 2
-
-  fn upgrade(take old: ProfileV1) -> Profile {
-    var marks = Map<Label, Verdict>()
-    for number, verdict in old.marks { marks[:delivery(number)] = verdict }
-    Profile { liked: old.liked, disliked: old.disliked, marks }
-  }
-}
-
-// A profile as it was saved when only deliveries could be marked.
-data ProfileV1 { liked: Tally, disliked: Tally = Tally {}, marks: Map<Number, Verdict> = Map() }
-
-pub ProfileV1 is store.Row
-
 pub fn Profile.new(samples: [Terms]) -> Profile {
   require not samples.is_empty()
   claim result.marks.is_empty()
@@ -77,220 +61,6 @@ pub fn Profile.new(samples: [Terms]) -> Profile {
   }
 
   Profile { liked }
-}
-
-// ## Marks
-// Each of these is given the terms of the article with that label.
-
-// Replaces any earlier mark on the article.
-pub fn Profile.mark(edit self, label: Label, article: Terms, verdict: Verdict) {
-  claim @marks.get(label) == verdict
-  claim every other: Label {
-    other == label or @marks.get(other) == (old @marks).get(other)
-  }
-
-  claim every samples: List<Terms>, archive: Archive {
-    if archive.get(label) == article and (old self).is_learned_from(samples, archive) {
-      @is_learned_from(samples, archive)
-    }
-  }
-
-  @unmark(label, article)
-  @marks[label] = verdict
-  match verdict {
-    :useful => @liked.add(article, 1)
-    :useless => @disliked.add(article, 1)
-  }
-}
-
-// Does nothing if the article has no mark.
-pub fn Profile.unmark(edit self, label: Label, article: Terms) {
-  claim not @marks.has(label)
-  claim every other: Label {
-    other == label or @marks.get(other) == (old @marks).get(other)
-  }
-
-  claim every samples: List<Terms>, archive: Archive {
-    if archive.get(label) == article and (old self).is_learned_from(samples, archive) {
-      @is_learned_from(samples, archive)
-    }
-  }
-
-  match @marks.swap_remove(label) {
-    some(:useful) => @liked.add(article, -1)
-    some(:useless) => @disliked.add(article, -1)
-    none => {}
-  }
-}
-
-// Returns the profile that the same marks give once a marked article's terms have changed.
-pub fn Profile.corrected(take self, label: Label, earlier: Terms, later: Terms) -> Profile {
-  claim result.is_correction_of(old self, label, earlier, later)
-
-  match @marks.get(label) else panic("the article is marked") {
-    :useful => @liked.replace(earlier, later)
-    :useless => @disliked.replace(earlier, later)
-  }
-
-  self
-}
-
-pub fn Profile.size(self) -> Int { @liked.weights.size + @disliked.weights.size + @marks.size }
-
-pub fn Profile.is_within_quota(self) -> Bool { @size() <= max_words_and_marks }
-
-// Whether it's both over the quota and larger than it was, by NOTES.md's way of counting.
-pub spec fn Profile.has_outgrown(self, was: Profile) -> Bool {
-  @exact_size() > 250_000 and @exact_size() > was.exact_size()
-}
-
-spec fn Profile.exact_size(self) -> Int {
-  @liked.weights.size + @disliked.weights.size + @marks.size
-}
-
-// ## What samples and marks give
-
-// The terms of each of a reader's deliveries and finds.
-pub type Archive = SpecMap<Label, Terms>
-
-spec fn weight_in(clipping: Terms, word: Str) -> Int { clipping.get(word) else 0 }
-
-// Whether the profile holds its samples and its present marks, and nothing else.
-pub spec fn Profile.is_learned_from(self, samples: [Terms], archive: Archive) -> Bool {
-  @liked.clippings == samples.size + @marked_count(:useful)
-    and @disliked.clippings == @marked_count(:useless)
-    and every word: Text {
-      @liked.weight(word)
-          == samples.sum(sample => weight_in(sample, word)) + @marked_weight(:useful, archive, word)
-        and @disliked.weight(word) == @marked_weight(:useless, archive, word)
-    }
-}
-
-spec fn Profile.marked_count(self, verdict: Verdict) -> Int {
-  @marks.entry_list().count(mark => mark.value == verdict)
-}
-
-spec fn Profile.marked_weight(self, verdict: Verdict, archive: Archive, word: Str) -> Int {
-  @marks.entry_list().sum(mark => taught(mark, verdict, archive, word))
-}
-
-spec fn taught(
-  mark: MapEntry<Label, Verdict>,
-  verdict: Verdict,
-  archive: Archive,
-  word: Str,
-) -> Int {
-  if mark.value == verdict and archive.get(mark.key) is some(clipping) {
-    weight_in(clipping, word)
-  } else {
-    0
-  }
-}
-
-// So it doesn't matter in what order the marks were made, or what others were made and taken back.
-pub proof fn same_marks_give_same_profile(
-  a: Profile,
-  b: Profile,
-  samples: [Terms],
-  archive: Archive,
-  word: Text,
-) {
-  require a.is_learned_from(samples, archive), b.is_learned_from(samples, archive)
-  require a.marks == b.marks
-  claim a.liked.clippings == b.liked.clippings and a.disliked.clippings == b.disliked.clippings
-  claim a.liked.weight(word) == b.liked.weight(word)
-    and a.disliked.weight(word) == b.disliked.weight(word)
-
-  permutation_of_equal_maps(a.marks, b.marks)
-}
-
-// And so a mark that was taken back makes no difference to any later article's score.
-pub proof fn same_marks_give_same_score(
-  a: Profile,
-  b: Profile,
-  samples: [Terms],
-  archive: Archive,
-  article: Terms,
-) {
-  require a.is_learned_from(samples, archive), b.is_learned_from(samples, archive)
-  require a.marks == b.marks
-  claim a.exact_score(article) == b.exact_score(article)
-
-  prove every word: Text { a.exact_interest(word) == b.exact_interest(word) } by {
-    same_marks_give_same_profile(a, b, samples, archive, word)
-  }
-}
-
-// Whether it has the same marks, and only the words that this one teaches have changed.
-pub spec fn Profile.is_correction_of(
-  self,
-  was: Profile,
-  label: Label,
-  earlier: Terms,
-  later: Terms,
-) -> Bool {
-  verdict = was.marks.get(label) else return false
-  identical(@marks, was.marks)
-    and @liked.clippings == was.liked.clippings
-    and @disliked.clippings == was.disliked.clippings
-    and every word: Text {
-      shift = weight_in(later, word) - weight_in(earlier, word)
-      @liked.weight(word) == was.liked.weight(word) + (if verdict == :useful { shift } else { 0 })
-        and @disliked.weight(word)
-          == was.disliked.weight(word) + (if verdict == :useless { shift } else { 0 })
-    }
-}
-
-pub proof fn correction_is_learned(
-  was: Profile,
-  now: Profile,
-  label: Label,
-  earlier: Terms,
-  later: Terms,
-  samples: [Terms],
-  before: Archive,
-  after: Archive,
-) {
-  require was.is_learned_from(samples, before), now.is_correction_of(was, label, earlier, later)
-  require before.get(label) == earlier, after.get(label) == later
-  require every other, _ in was.marks { other == label or before.get(other) == after.get(other) }
-  claim now.is_learned_from(samples, after)
-
-  at = was.marks.position(label) else return
-  prove every verdict: Verdict, word: Text {
-    shift = weight_in(later, word) - weight_in(earlier, word)
-    was.marked_weight(verdict, after, word)
-      == was.marked_weight(verdict, before, word)
-        + (if was.marks.get(label) == verdict { shift } else { 0 })
-  } by {
-    sum_differs_at(
-      was.marks.entry_list(),
-      at,
-      mark => taught(mark, verdict, before, word),
-      mark => taught(mark, verdict, after, word),
-    )
-  }
-}
-
-pub proof fn unmarked_articles_are_ignored(
-  profile: Profile,
-  samples: [Terms],
-  before: Archive,
-  after: Archive,
-) {
-  require profile.is_learned_from(samples, before)
-  require every label, _ in profile.marks { before.get(label) == after.get(label) }
-  claim profile.is_learned_from(samples, after)
-
-  prove every verdict: Verdict, word: Text {
-    profile.marked_weight(verdict, after, word) == profile.marked_weight(verdict, before, word)
-  } by {
-    sum_same(
-      profile.marks.entry_list(),
-      mark => taught(mark, verdict, before, word),
-      mark => taught(mark, verdict, after, word),
-    )
-  }
 }
 
 // ## Matching
@@ -357,3 +127,94 @@ pub fn Profile.top_words(
   ranked.truncate(count)
   ranked
 }
+
+// ## Marks
+// Each of these is given the terms of the article with that label.
+
+// Replaces any earlier mark on the article.
+pub fn Profile.mark(edit self, label: Label, article: Terms, verdict: Verdict) {
+  claim @marks.get(label) == verdict
+  claim every other: Label {
+    other == label or @marks.get(other) == (old @marks).get(other)
+  }
+
+  claim every samples: List<Terms>, archive: Archive {
+    if archive.get(label) == article and (old self).is_learned_from(samples, archive) {
+      @is_learned_from(samples, archive)
+    }
+  }
+
+  @unmark(label, article)
+  @marks[label] = verdict
+  match verdict {
+    :useful => @liked.add(article, 1)
+    :useless => @disliked.add(article, 1)
+  }
+}
+
+// Does nothing if the article has no mark.
+pub fn Profile.unmark(edit self, label: Label, article: Terms) {
+  claim not @marks.has(label)
+  claim every other: Label {
+    other == label or @marks.get(other) == (old @marks).get(other)
+  }
+
+  claim every samples: List<Terms>, archive: Archive {
+    if archive.get(label) == article and (old self).is_learned_from(samples, archive) {
+      @is_learned_from(samples, archive)
+    }
+  }
+
+  match @marks.swap_remove(label) {
+    some(:useful) => @liked.add(article, -1)
+    some(:useless) => @disliked.add(article, -1)
+    none => {}
+  }
+}
+
+// Returns the profile that the same marks give once a marked article's terms have changed.
+pub fn Profile.corrected(take self, label: Label, earlier: Terms, later: Terms) -> Profile {
+  claim result.is_correction_of(old self, label, earlier, later)
+
+  match @marks.get(label) else panic("the article is marked") {
+    :useful => @liked.replace(earlier, later)
+    :useless => @disliked.replace(earlier, later)
+  }
+
+  self
+}
+
+// ## The quota
+
+// Every profile is in memory, so each has a limit. It's enough for several thousand marks.
+const max_words_and_marks = 250_000
+
+pub fn Profile.size(self) -> Int { @liked.weights.size + @disliked.weights.size + @marks.size }
+
+pub fn Profile.is_within_quota(self) -> Bool { @size() <= max_words_and_marks }
+
+// Whether it's both over the quota and larger than it was, by NOTES.md's way of counting.
+pub spec fn Profile.has_outgrown(self, was: Profile) -> Bool {
+  @exact_size() > 250_000 and @exact_size() > was.exact_size()
+}
+
+spec fn Profile.exact_size(self) -> Int {
+  @liked.weights.size + @disliked.weights.size + @marks.size
+}
+
+// ## Saving
+
+pub Profile is store.Row {
+  version = 2
+
+  fn upgrade(take old: ProfileV1) -> Profile {
+    var marks = Map<Label, Verdict>()
+    for number, verdict in old.marks { marks[:delivery(number)] = verdict }
+    Profile { liked: old.liked, disliked: old.disliked, marks }
+  }
+}
+
+// A profile as it was saved when only deliveries could be marked.
+data ProfileV1 { liked: Tally, disliked: Tally = Tally {}, marks: Map<Number, Verdict> = Map() }
+
+pub ProfileV1 is store.Row
