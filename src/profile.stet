@@ -49,7 +49,7 @@ pub type Profile {
 pub fn Profile.new(samples: [Terms]) -> Profile {
   require not samples.is_empty()
   claim result.marks.is_empty()
-  claim every archive: Archive { result.is_learned_from(samples, archive) }
+  claim every labeled: LabeledTerms { result.is_learned_from(samples, labeled) }
 
   var liked = Tally {}
   for done, sample in samples {
@@ -138,9 +138,9 @@ pub fn Profile.mark(edit self, label: Label, article: Terms, verdict: Verdict) {
     other == label or @marks.get(other) == (old @marks).get(other)
   }
 
-  claim every samples: List<Terms>, archive: Archive {
-    if archive.get(label) == article and (old self).is_learned_from(samples, archive) {
-      @is_learned_from(samples, archive)
+  claim every samples: List<Terms>, labeled: LabeledTerms {
+    if labeled.get(label) == article and (old self).is_learned_from(samples, labeled) {
+      @is_learned_from(samples, labeled)
     }
   }
 
@@ -159,9 +159,9 @@ pub fn Profile.unmark(edit self, label: Label, article: Terms) {
     other == label or @marks.get(other) == (old @marks).get(other)
   }
 
-  claim every samples: List<Terms>, archive: Archive {
-    if archive.get(label) == article and (old self).is_learned_from(samples, archive) {
-      @is_learned_from(samples, archive)
+  claim every samples: List<Terms>, labeled: LabeledTerms {
+    if labeled.get(label) == article and (old self).is_learned_from(samples, labeled) {
+      @is_learned_from(samples, labeled)
     }
   }
 

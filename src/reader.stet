@@ -9,7 +9,7 @@ import ./following
 import ./looking_back { look_back }
 import ./mailbox { Follower }
 import ./pace { Wanted }
-import ./profile { Archive, Profile }
+import ./profile { LabeledTerms, Profile }
 import ./protocol
 import ./rejection { Rejection }
 import ./replies
@@ -87,8 +87,8 @@ fn Session.add_sample(edit self, text: Clipping) -> Text {
 fn Session.subscribe(edit self, wanted: Wanted) -> Text {
   // A subscription starts from just the samples that were set aside.
   claim before State.subscribe(_, who, first, rate) {
-    who == old @reader and rate == wanted and every archive: Archive {
-      first.is_learned_from((old @samples).map(sample => terms.of(sample)), archive)
+    who == old @reader and rate == wanted and every labeled: LabeledTerms {
+      first.is_learned_from((old @samples).map(sample => terms.of(sample)), labeled)
     }
   }
 

@@ -11,7 +11,7 @@ import ./label { Label, Number }
 import ./letter { Letter }
 import ./mailbox { Delivery, Follower, Mailbox }
 import ./pace { Pace, Wanted }
-import ./profile { Archive, Profile, Verdict }
+import ./profile { LabeledTerms, Profile, Verdict }
 import ./rejection { Rejection }
 import ./terms { Terms }
 

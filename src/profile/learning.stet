@@ -2,19 +2,19 @@
 // None of this runs.
 part of profile
 
-// The terms of each of a reader's deliveries and finds.
-pub type Archive = SpecMap<Label, Terms>
+// The terms of each of one reader's deliveries and finds, under its label.
+pub type LabeledTerms = SpecMap<Label, Terms>
 
 spec fn weight_in(clipping: Terms, word: Str) -> Int { clipping.get(word) else 0 }
 
 // Whether the profile holds its samples and its present marks, and nothing else.
-pub spec fn Profile.is_learned_from(self, samples: [Terms], archive: Archive) -> Bool {
+pub spec fn Profile.is_learned_from(self, samples: [Terms], labeled: LabeledTerms) -> Bool {
   @liked.clippings == samples.size + @marked_count(:useful)
     and @disliked.clippings == @marked_count(:useless)
     and every word: Text {
       @liked.weight(word)
-          == samples.sum(sample => weight_in(sample, word)) + @marked_weight(:useful, archive, word)
-        and @disliked.weight(word) == @marked_weight(:useless, archive, word)
+          == samples.sum(sample => weight_in(sample, word)) + @marked_weight(:useful, labeled, word)
+        and @disliked.weight(word) == @marked_weight(:useless, labeled, word)
     }
 }
 
@@ -22,17 +22,17 @@ spec fn Profile.marked_count(self, verdict: Verdict) -> Int {
   @marks.entry_list().count(mark => mark.value == verdict)
 }
 
-spec fn Profile.marked_weight(self, verdict: Verdict, archive: Archive, word: Str) -> Int {
-  @marks.entry_list().sum(mark => taught(mark, verdict, archive, word))
+spec fn Profile.marked_weight(self, verdict: Verdict, labeled: LabeledTerms, word: Str) -> Int {
+  @marks.entry_list().sum(mark => taught(mark, verdict, labeled, word))
 }
 
 spec fn taught(
   mark: MapEntry<Label, Verdict>,
   verdict: Verdict,
-  archive: Archive,
+  labeled: LabeledTerms,
   word: Str,
 ) -> Int {
-  if mark.value == verdict and archive.get(mark.key) is some(clipping) {
+  if mark.value == verdict and labeled.get(mark.key) is some(clipping) {
     weight_in(clipping, word)
   } else {
     0
@@ -44,10 +44,10 @@ pub proof fn same_marks_give_same_profile(
   a: Profile,
   b: Profile,
   samples: [Terms],
-  archive: Archive,
+  labeled: LabeledTerms,
   word: Text,
 ) {
-  require a.is_learned_from(samples, archive), b.is_learned_from(samples, archive)
+  require a.is_learned_from(samples, labeled), b.is_learned_from(samples, labeled)
   require a.marks == b.marks
   claim a.liked.clippings == b.liked.clippings and a.disliked.clippings == b.disliked.clippings
   claim a.liked.weight(word) == b.liked.weight(word)
@@ -61,15 +61,15 @@ pub proof fn same_marks_give_same_score(
   a: Profile,
   b: Profile,
   samples: [Terms],
-  archive: Archive,
+  labeled: LabeledTerms,
   article: Terms,
 ) {
-  require a.is_learned_from(samples, archive), b.is_learned_from(samples, archive)
+  require a.is_learned_from(samples, labeled), b.is_learned_from(samples, labeled)
   require a.marks == b.marks
   claim a.exact_score(article) == b.exact_score(article)
 
   prove every word: Text { a.exact_interest(word) == b.exact_interest(word) } by {
-    same_marks_give_same_profile(a, b, samples, archive, word)
+    same_marks_give_same_profile(a, b, samples, labeled, word)
   }
 }
 
@@ -100,8 +100,8 @@ pub proof fn correction_is_learned(
   earlier: Terms,
   later: Terms,
   samples: [Terms],
-  before: Archive,
-  after: Archive,
+  before: LabeledTerms,
+  after: LabeledTerms,
 ) {
   require was.is_learned_from(samples, before), now.is_correction_of(was, label, earlier, later)
   require before.get(label) == earlier, after.get(label) == later
@@ -127,8 +127,8 @@ pub proof fn correction_is_learned(
 pub proof fn unmarked_articles_are_ignored(
   profile: Profile,
   samples: [Terms],
-  before: Archive,
-  after: Archive,
+  before: LabeledTerms,
+  after: LabeledTerms,
 ) {
   require profile.is_learned_from(samples, before)
   require every label, _ in profile.marks { before.get(label) == after.get(label) }

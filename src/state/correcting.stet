@@ -175,30 +175,30 @@ proof fn correction_keeps_learning(
 
   before = was.profiles.row(reader) else return
   after = now.profiles.row(reader) else return
-  prove every archive: Archive {
-    if now.is_archived(reader, archive) { after.is_learned_from(samples, archive) }
+  prove every labeled: LabeledTerms {
+    if now.is_listed_in(reader, labeled) { after.is_learned_from(samples, labeled) }
   } by {
-    labels = archive.keys().filter(label => was.reference_of(reader, label) == reference)
-    uncorrected = with_terms(archive, labels, earlier.terms)
-    prove was.is_archived(reader, uncorrected)
+    labels = labeled.keys().filter(label => was.reference_of(reader, label) == reference)
+    uncorrected = with_terms(labeled, labels, earlier.terms)
+    prove was.is_listed_in(reader, uncorrected)
     prove before.is_learned_from(samples, uncorrected)
     if before.marks.keys().first_where(label => was.has_marked(reader, label, reference))
         is some(label) {
       profile.correction_is_learned(
-        before, after, label, earlier.terms, article.terms, samples, uncorrected, archive,
+        before, after, label, earlier.terms, article.terms, samples, uncorrected, labeled,
       )
     } else {
-      profile.unmarked_articles_are_ignored(before, samples, uncorrected, archive)
+      profile.unmarked_articles_are_ignored(before, samples, uncorrected, labeled)
     }
   }
 }
 
-// Returns the archive with these terms under each of the labels.
-spec fn with_terms(archive: Archive, labels: [Label], words: Terms) -> Archive {
+// Returns `labeled` with these terms under each of the labels.
+spec fn with_terms(labeled: LabeledTerms, labels: [Label], words: Terms) -> LabeledTerms {
   claim every label: Label {
-    identical(result.get(label), if labels.has(label) { some(words) } else { archive.get(label) })
+    identical(result.get(label), if labels.has(label) { some(words) } else { labeled.get(label) })
   }
 
-  last = labels.last() else return archive
-  with_terms(archive, labels[..labels.size - 1], words).with_entry(last, words)
+  last = labels.last() else return labeled
+  with_terms(labeled, labels[..labels.size - 1], words).with_entry(last, words)
 }

@@ -4,17 +4,17 @@ part of state
 // Whether the reader's profile holds these samples, and the words of each article that they have
 // marked, and nothing else.
 spec fn State.has_learned(self, reader: Reader, samples: [Terms]) -> Bool {
-  @profiles.row(reader) is some(profile) and every archive: Archive {
-    if @is_archived(reader, archive) { profile.is_learned_from(samples, archive) }
+  @profiles.row(reader) is some(profile) and every labeled: LabeledTerms {
+    if @is_listed_in(reader, labeled) { profile.is_learned_from(samples, labeled) }
   }
 }
 
-// Whether the archive has the words of each of the reader's deliveries and finds, under its label.
-spec fn State.is_archived(self, reader: Reader, archive: Archive) -> Bool {
+// Whether `labeled` has the words of each of the reader's deliveries and finds, under its label.
+spec fn State.is_listed_in(self, reader: Reader, labeled: LabeledTerms) -> Bool {
   every label: Label {
     if @reference_of(reader, label) is some(reference)
         and @articles.row(reference) is some(article) {
-      archive.get(label) == article.terms
+      labeled.get(label) == article.terms
     }
   }
 }
