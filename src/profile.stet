@@ -193,6 +193,11 @@ pub fn Profile.size(self) -> Int { @liked.weights.size + @disliked.weights.size 
 
 pub fn Profile.is_within_quota(self) -> Bool { @size() <= max_words_and_marks }
 
+// A correction may already have taken it past the quota, so a mark that adds nothing is allowed.
+pub fn Profile.is_allowed_after_mark(self, earlier_size: Int) -> Bool {
+  @is_within_quota() or @size() <= earlier_size
+}
+
 // Whether it's both over the quota and larger than it was, by NOTES.md's way of counting.
 pub spec fn Profile.has_outgrown(self, was: Profile) -> Bool {
   @exact_size() > 250_000 and @exact_size() > was.exact_size()

@@ -38,6 +38,7 @@ spec fn State.has_set_mark(self, was: State, reader: Reader, label: Label, mark:
     }
 }
 
+// Whether this mark would leave the reader's profile both over the quota and larger than it is.
 spec fn State.would_outgrow(self, reader: Reader, label: Label, verdict: Verdict) -> Bool {
   was = @profiles.row(reader) else return false
   reference = @reference_of(reader, label) else return false
@@ -48,10 +49,17 @@ spec fn State.would_outgrow(self, reader: Reader, label: Label, verdict: Verdict
 }
 
 pub fn State.mark(edit self, reader: Reader, label: Label, verdict: Verdict) {
+  // It changes nothing but this reader's profile, and so moves no threshold.
   claim @changed_only_subscription(old self, reader)
   claim identical(@paces, old @paces)
+
+  // A subscriber can mark whatever they can read, unless the quota is in the way.
   claim (succeeds or fails Rejection.full) == (old self).can_mark(reader, label)
+
+  // It sets just this mark, and the profile learns from it.
   claim if succeeds { @has_set_mark(old self, reader, label, verdict) }
+
+  // The quota refuses every mark that would outgrow it, and no other.
   claim if succeeds {
     @profiles.row(reader) is some(marked)
       and (old @profiles).row(reader) is some(was)
@@ -69,10 +77,9 @@ pub fn State.mark(edit self, reader: Reader, label: Label, verdict: Verdict) {
   article = @terms_to_mark(reader, label)
   if profile.marks.get(label) == verdict { return }
 
-  // A correction may already have taken it past the quota.
   earlier_size = profile.size()
   profile.mark(label, article, verdict)
-  if not profile.is_within_quota() and profile.size() > earlier_size { fail Rejection.full }
+  if not profile.is_allowed_after_mark(earlier_size) { fail Rejection.full }
   @profiles.put(reader, profile)
 }
 
