@@ -13,7 +13,8 @@ pub const max_sign_in_size = 1_024
 pub const max_line_size = "PUBLISH ".size + article.max_reference_size + 1 + article.max_text_size
 
 pub type Role = publisher | reader
-pub type PublisherRequest = publish(Reference, Clipping) | correct(Reference, Clipping)
+pub type PublisherCommand = publish | correct
+pub data PublisherRequest { command: PublisherCommand, reference: Reference, text: Clipping }
 
 pub type ReaderRequest =
   | sample(Clipping)
@@ -33,16 +34,18 @@ pub fn parse_sign_in(line: [u8]) -> (Role, Str)? {
 }
 
 pub fn parse_publisher_request(line: [u8]) -> PublisherRequest {
-  match split_command(line) {
-    ("PUBLISH", arguments) => {
-      (reference, text) = parse_article(arguments)
-      :publish(reference, text)
-    }
-    ("CORRECT", arguments) => {
-      (reference, text) = parse_article(arguments)
-      :correct(reference, text)
-    }
+  (word, arguments) = split_command(line)
+  command: PublisherCommand = match word {
+    "PUBLISH" => :publish
+    "CORRECT" => :correct
     else => fail Rejection.unknown
+  }
+
+  (reference, text) = first_word(arguments)
+  PublisherRequest {
+    command,
+    reference: valid(Reference.of(reference)),
+    text: valid(Clipping.of(text)),
   }
 }
 
@@ -66,11 +69,6 @@ pub fn parse_reader_request(line: [u8]) -> ReaderRequest {
     ("PROFILE", "") => :query(:profile)
     else => fail Rejection.unknown
   }
-}
-
-fn parse_article(arguments: Str) -> (Reference, Clipping) {
-  (reference, text) = first_word(arguments)
-  (valid(Reference.of(reference)), valid(Clipping.of(text)))
 }
 
 fn parse_search(arguments: Str) -> Search {

@@ -3,7 +3,7 @@ import server/listener
 import server/rules
 import server/saved_state
 import ./article { Article }
-import ./protocol
+import ./protocol { PublisherRequest }
 import ./replies
 import ./state { database, State }
 import ./terms
@@ -24,26 +24,28 @@ fn respond(line: [u8]) -> Text {
       and (State.publish returned _ or State.correct returned _)
   }
 
-  claim before State.publish(_, name, offered) {
-    protocol.parse_publisher_request(line) returned :publish(name, offered.text)
-      and identical(offered.terms, terms.of(offered.text))
+  claim before State.publish(_, reference, offered) {
+    protocol.parse_publisher_request(line) returned PublisherRequest {
+      command: :publish,
+      reference,
+      text: offered.text,
+    } and identical(offered.terms, terms.of(offered.text))
   }
 
-  claim before State.correct(_, name, offered) {
-    protocol.parse_publisher_request(line) returned :correct(name, offered.text)
-      and identical(offered.terms, terms.of(offered.text))
+  claim before State.correct(_, reference, offered) {
+    protocol.parse_publisher_request(line) returned PublisherRequest {
+      command: :correct,
+      reference,
+      text: offered.text,
+    } and identical(offered.terms, terms.of(offered.text))
   }
 
-  match protocol.parse_publisher_request(line) {
-    :publish(reference, text) => {
-      article = Article(text)
-      outcome = database.change(rules.no_caller(), (state, _) => state.publish(reference, article))
-      "OK {outcome.name}"
-    }
-    :correct(reference, text) => {
-      article = Article(text)
-      outcome = database.change(rules.no_caller(), (state, _) => state.correct(reference, article))
-      "OK {outcome.name}"
-    }
-  }
+  request = protocol.parse_publisher_request(line)
+  article = Article(request.text)
+  outcome = database.change(rules.no_caller(), (state, _) => match request.command {
+    :publish => copy state.publish(request.reference, article).name
+    :correct => copy state.correct(request.reference, article).name
+  })
+
+  "OK {outcome}"
 }
