@@ -1,12 +1,12 @@
 // Sends deliveries to a reader who has asked to follow them.
 import error
 import server/listener
-import server/rules
 import server/saved_state
 import ./letter { Letter }
 import ./mailbox { Follower }
 import ./protocol
 import ./replies
+import ./saving { save }
 import ./state { database, Reader, State }
 
 // Sends deliveries as they come, and returns the reader's next request. Returns none if it has said
@@ -62,7 +62,7 @@ fn save_as_sent(reader: Reader, follower: Follower) -> List<Letter>? {
   claim saved_state.Database.change.calls.size == 1
   claim if succeeds { saved_state.Database.change returned _ }
 
-  database.change(rules.no_caller(), (state, _) => {
+  save(state => {
     claim State.take_unsent.calls.size == 1
 
     state.take_unsent(reader, follower)

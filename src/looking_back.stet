@@ -1,12 +1,12 @@
 // Carries out a look back. It takes the reader's turn, searches a snapshot within the memory that
 // there is, and saves the finds.
 import tasks
-import server/rules
 import server/saved_state
 import server/store
 import ./finds { Find, Search }
 import ./rejection { Rejection }
 import ./replies
+import ./saving { save }
 import ./state { database, Reader, State }
 import ./turns { Turns }
 
@@ -30,7 +30,7 @@ pub fn look_back(reader: Reader, search: Search) -> Text {
 
   _turn = Turns.begin(reader) else fail Rejection.busy
   found = search_snapshot(reader, search)
-  numbers = database.change(rules.no_caller(), (state, _) => state.add_finds(reader, found))
+  numbers = save(state => state.add_finds(reader, found))
   replies.new_finds(numbers)
 }
 

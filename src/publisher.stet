@@ -1,11 +1,11 @@
 // The session of a publisher that has signed in.
 import server/listener
-import server/rules
 import server/saved_state
 import ./article { Article }
 import ./protocol { PublisherRequest }
 import ./replies
-import ./state { database, State }
+import ./saving { save }
+import ./state { State }
 import ./terms
 
 pub fn serve(edit connection: listener.Connection) {
@@ -42,7 +42,7 @@ fn respond(line: [u8]) -> Text {
 
   request = protocol.parse_publisher_request(line)
   article = Article(request.text)
-  outcome = database.change(rules.no_caller(), (state, _) => match request.command {
+  outcome = save(state => match request.command {
     :publish => copy state.publish(request.reference, article).name
     :correct => copy state.correct(request.reference, article).name
   })

@@ -1,6 +1,5 @@
 // The session of a reader who has signed in.
 import server/listener
-import server/rules
 import server/saved_state
 import server/store
 import ./article { Clipping }
@@ -13,6 +12,7 @@ import ./profile { LabeledTerms, Profile }
 import ./protocol
 import ./rejection { Rejection }
 import ./replies
+import ./saving { save }
 import ./state { database, Reader, State }
 import ./terms
 
@@ -71,7 +71,10 @@ fn Session.respond(edit self, line: [u8]) -> Text {
     :subscribe(wanted) => @subscribe(wanted)
     :follow => @follow()
     :look_back(search) => look_back(@reader, search)
-    :change(change) => save(state => commands.apply(edit state, @reader, change))
+    :change(change) => {
+      save(state => commands.apply(edit state, @reader, change))
+      "OK"
+    }
     :query(query) =>
       store.read_state(database.state(), state => commands.answer(state, @reader, query))
   }
@@ -99,19 +102,13 @@ fn Session.subscribe(edit self, wanted: Wanted) -> Text {
 
   if @samples.is_empty() { fail Rejection.empty }
   profile = Profile(@samples.map(sample => terms.of(sample)))
-  reply = save(state => state.subscribe(@reader, profile, wanted))
+  save(state => state.subscribe(@reader, profile, wanted))
   @samples.clear()
-  reply
+  "OK"
 }
 
 fn Session.follow(edit self) -> Text {
-  (follower, sent) = database.change(rules.no_caller(), (state, _) => state.follow(@reader))
+  (follower, sent) = save(state => state.follow(@reader))
   @follower = follower
   replies.count(sent)
-}
-
-// Returns the reply once the change is on disk.
-fn save(apply: fn(edit State) fails Rejection) -> Text {
-  database.change(rules.no_caller(), (state, _) => apply(edit state))
-  "OK"
 }

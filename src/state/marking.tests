@@ -1,4 +1,5 @@
 // Profiles that are near their quota, or over it.
+import ../article { Clipping }
 
 const quota = 250_000  // words and marks
 
@@ -8,7 +9,7 @@ fn profile_with_words(count: Size) -> Profile {
 
 // Ann's profile has room for this many more words and marks. It has none of the words of "a", which
 // has this text, or of "b", which is "Fire".
-fn near_quota(room: Size, text: article.Clipping) -> State {
+fn near_quota(room: Size, text: Clipping) -> State {
   var state = State {}
   state.subscribe("ann", profile_with_words(quota - room), 10)
   state.print("a", text)
