@@ -1,43 +1,87 @@
 # More Clippings Like These
 
-A TCP broker for historians who follow a newspaper as it digitizes its back issues. A reader
+This is a TCP server for historians who follow a newspaper as it digitizes its back issues, and who
+don't know the period's vocabulary. The newspaper publishes each article to the server. A reader
 subscribes with a few sample clippings, and is sent each new article that resembles them, with the
-words that counted most. Marking deliveries useful or useless teaches their profile the period's
-vocabulary, and their threshold adjusts toward the number of deliveries that they want. They can also
-look back through the archive with today's profile, mark what turns up, and search again. The
+words that counted most.
+
+The reader marks those deliveries useful or useless, which teaches their *profile* new words. Their
+*threshold*, the score that an article needs, adjusts toward the number of deliveries that they want.
+They can also *look back* through the archive for older articles, which are called *finds*. The
 publisher can correct a badly scanned article later.
 
-## Running it
-    stet build
-    export PUBLISHERS="press:$(openssl rand -hex 16)"
-    export READERS="ann:$(openssl rand -hex 16),bo:$(openssl rand -hex 16)"
-    echo "$PUBLISHERS $READERS"
-    tmp/main --listen 127.0.0.1:7000 --data data
+## Try it
+Paste this into bash, in the project's folder. It needs only `stet` and `openssl`, since bash itself
+is the client. Ann subscribes with a clipping, the press publishes two articles, and Ann is sent the
+one that matches.
 
-Both variables list `name:token` pairs, and are read at startup. A reader's data goes with their
-name, so you can replace a token. The protocol isn't encrypted, so put a TLS proxy or a tunnel in
-front of a server that other machines reach. Data from a build without `LOOKBACK` opens as it is, but
-that build can't open it again afterward, so keep a copy if you may go back.
+```bash
+stet build
 
-Connect with any client that sends lines. Here `>` is what a client sends, and `<` what it gets:
+# Make a token for each client, and start the server on an empty folder.
+ann_token=$(openssl rand -hex 16) press_token=$(openssl rand -hex 16)
+export READERS="ann:$ann_token" PUBLISHERS="press:$press_token"
+exec 3< <(exec tmp/main --listen 127.0.0.1:7000 --data "$(mktemp -d)" 2>example.log)
+server=$!
 
-    ann   > READER <ann's token>
-    ann   < OK ann
-    ann   > SAMPLE Cholera has broken out near the docks
-    ann   < OK 1
-    ann   > SUBSCRIBE 10
-    ann   < OK
-    ann   > FOLLOW
-    ann   < OK 0
-    press > PUBLISHER <press's token>
-    press < OK press
-    press > PUBLISH 1849-07-02/1 The price of wheat rose again at the market
-    press < OK new
-    press > PUBLISH 1849-07-02/2 Cholera and miasma: the pestilence spreads from the docks
-    press < OK new
-    ann   < MATCH 1 1849-07-02/2 0.344720 0.099950 cholera,docks,the Cholera and miasma: the pestilence spreads from the docks
-    ann   > MARK 1 useful
-    ann   < OK
+# `hear` prints a connection's next line, and `ask` sends a request and prints its reply.
+hear() { read -r line <&"$1"; echo "$line"; }
+ask() { echo "$2" >&"$1"; hear "$1"; }
+
+# Wait until the server is listening, and then connect twice.
+hear 3
+exec 4<>/dev/tcp/127.0.0.1/7000 5<>/dev/tcp/127.0.0.1/7000
+ann=4 press=5
+
+ask $ann "READER $ann_token"
+ask $ann "SAMPLE Cholera has broken out near the docks"
+ask $ann "SUBSCRIBE 10"
+ask $ann "FOLLOW"
+
+ask $press "PUBLISHER $press_token"
+ask $press "PUBLISH 1849-07-02/1 The price of wheat rose again at the market"
+ask $press "PUBLISH 1849-07-02/2 Cholera and miasma: the pestilence spreads from the docks"
+
+hear $ann
+ask $ann "MARK 1 useful"
+kill $server
+```
+
+After the build, it prints this:
+
+```text
+listening on 127.0.0.1:7000
+OK ann
+OK 1
+OK
+OK 0
+OK press
+OK new
+OK new
+MATCH 1 1849-07-02/2 0.344720 0.099950 cholera,docks,the Cholera and miasma: the pestilence spreads from the docks
+OK
+```
+
+The `MATCH` line is Ann's first delivery. The article scored 0.34 against her threshold of 0.1, and
+"cholera" and "docks" counted most. Now that she has marked it useful, "miasma" counts too.
+
+## Running a server
+Start it as the example does, but give `--data` a folder that you'll keep. `READERS` and `PUBLISHERS`
+each list `name:token` pairs with commas between them, and are read at startup. A reader's data goes
+with their name, so you can replace a token.
+
+- **Protect the connection.** The protocol isn't encrypted, so put a TLS proxy or a tunnel in front
+  of a server that other machines reach.
+- **Leave room in memory.** Every profile is held there. Profiles that fill the memory stop
+  publishing, which then gets `ERR down` or a closed connection, and they can block a correction.
+  [Speed and memory](#speed-and-memory) gives some sizes.
+- **Keep backups,** for example by copying the data folder while the server is stopped. If the
+  journal in that folder is cut short, the server can start without articles that had an `OK`, and
+  only a line in the log says so. Damage to a table's file may show only when it's read.
+- **A follower has to keep its sending side open.** If a client sends `FOLLOW` and then closes that
+  side, as some do at the end of their input, its deliveries stay waiting.
+- **Keep a copy before you upgrade,** if you may go back. Data from a build without `LOOKBACK` opens
+  as it is, but that build can't open it again afterward.
 
 ## The protocol
 A request is one line of UTF-8, and gets one line in reply, `OK …` or `ERR word`. A write gets its
