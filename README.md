@@ -171,6 +171,20 @@ wants 1 in 1,000 and meets 100 close matches gets them all, and their threshold,
 article that isn't delivered lowers it by 0.005. Watch `STATUS`, and then put `WANT` back.
 
 ## What's proved, and what's tested
+The compiler proves the broker's main rules for every input. Other readers can't change your profile
+or your deliveries, and taking back a mark restores your profile exactly. Every delivery met your
+threshold, no match is lost, and no article is given to you twice. A look back gives the best
+articles that you haven't had, and a correction leaves words as rare as if the text had been right
+from the start.
+
+Tests alone cover splitting a text into words and weighing them, reading requests and wording
+replies, and what reaches you through crashes and broken connections. They're also the only check on
+speed, memory and opening older data. The proofs trust Stet's libraries for storage and sockets.
+
+`stet prove --thorough` checks the proofs, and `stet test --thorough --scripts` runs the tests. The
+rest of this section gives the details.
+
+### Each rule
 These rules are proved, except where they say otherwise. They're numbered as in NOTES.md, and the
 gaps that they share are listed after them.
 
@@ -221,7 +235,7 @@ gaps that they share are listed after them.
     it's published, or as the look back begins. That one other word is enough is only tested.
 11. **Repeating a mark that you have is never refused, and changes nothing.**
 
-**What all of the proofs leave out**
+### What all of the proofs leave out
 - **Words.** A score is proved to follow its formula, given the words' weights. Splitting a text into
   words, weighing them, and choosing which to show are only tested. Tests also compare the scores
   with a separate model.
@@ -239,9 +253,16 @@ As a safeguard, the server also checks each save. A delivery has to meet its thr
 new article, and a correction can't make a delivery or move a threshold. No delivery or find may be
 changed, no article removed, and no reader's `matched` or `sent` lowered.
 
-test/run.py runs the built server with 500 followers, the largest texts and profile, a backlog of
-2,500 deliveries, an archive of 20,000 articles, a correction that rewrites 40 large profiles, and an
-older build's data. test/tight_memory.py looks back under several memory limits.
+### The tests
+- src/scenes/ has a file for each subject. Its tests run the whole server on a simulated network and
+  disk, with crashes and races. Their shared helpers are in src/main.tests.
+- src/model.tests compares the broker with a slow model of the formulas above. The other .tests files
+  each test the source file of the same name, and src/state.tests has helpers for those in state/.
+- test/run.py runs the built server with 500 followers, the largest texts and profile, a backlog of
+  2,500 deliveries, an archive of 20,000 articles, a correction that rewrites 40 large profiles, and
+  an older build's data.
+- test/tight_memory.py looks back under several memory limits, and test/readme.py runs this page's
+  example.
 
 ## Speed and memory
 On four cores, publishing a 200-word article took 3 ms with 12 subscribers and 20 ms with 1,000.
@@ -278,12 +299,23 @@ article. That's all one change, so other writes wait for it.
 If there isn't the memory for that, the publisher's connection is closed and nothing changes.
 
 ## The source
-- **terms**, **profile**, **pace** and **mailbox** have the rules for words, profiles, thresholds and
-  the numbering of deliveries. **state** has the tables, and each change to them.
-- **looking_back** is the part of state that searches the archive and saves finds. **finds** ranks
-  them, **label** names a delivery or a find, and **turns** allows a reader one look back at a time.
-- **correcting** is the part of state that replaces an article's text.
-- **talk** signs a connection in, and **publisher**, **reader** and **following** serve it.
-  **protocol** parses requests, **commands** carries out a reader's, and **replies** words the
-  answers.
-- **independence** is a part of state that never runs. It holds the proof of rule 1.
+These are in src/, and **main** starts the server.
+
+- **talk** signs a connection in, and **publisher** or **reader** then serves it. **protocol** parses
+  requests, **replies** words the answers, and **rejection** lists the reasons to refuse one.
+- **commands** carries out a reader's simple requests, **following** sends their deliveries, and
+  **looking_back** runs a look back within the memory that there is. **turns** allows a reader one of
+  those at a time. Every change is saved through **saving**.
+- **article** has the limits on a text and its reference, and **terms** turns a text into weighted
+  words. **profile** scores articles and learns from marks, and its part **profile/learning** has the
+  proofs about that. **pace** moves a threshold.
+- **mailbox** counts a reader's deliveries, and **finds** ranks what a look back finds. **label**
+  names a delivery or a find, and **letter** is either one as its reader sees it.
+- **state** has the tables, and its parts in state/ read and change them:
+  - **rules** has what every change has to keep true.
+  - **subscribing**, **marking**, **publishing** and **correcting** each make that kind of change.
+    **counting** keeps the words' counts for the last two.
+  - **sending** counts deliveries as sent, and **reading** looks up a delivery or a find by its label.
+  - **searching** finds the best articles, **held_counts** keeps words' counts in memory for it, and
+    **finding** saves its results.
+  - **independence** never runs. It holds the proof of rule 1.

@@ -52,7 +52,7 @@ fn State.repeated_words(self, limit: Size) -> RepeatedWords {
   RepeatedWords { counts, has_all: true }
 }
 
-// Returns the counts of a saved article's words, from those that are held or else from the disk.
+// Returns each word's `saved_count`, from the counts that are held or else from the disk.
 fn State.saved_counts(self, words: [Text], repeated: RepeatedWords) -> List<Int> {
   proved require @agrees_with(repeated)
   claim result == words.map(word => @saved_count(word))
