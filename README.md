@@ -131,9 +131,10 @@ teach its corrected words, including those that were made earlier. Deliveries an
 other fields, so they may name a word that's no longer in the text. A correction is offered to no
 subscriber, but a look back can find it.
 
-A profile has a quota of 250,000 words and marks. `MARK` gets `ERR full` only if it would leave the
-profile both over that and larger than it was. Correcting a marked article can fill a profile, or
-take it past the quota, without its reader doing anything. Taking marks back makes room.
+A profile has a quota of 250,000 words and marks, and a `SUBSCRIBE` that's over it gets `ERR full`.
+`MARK` gets that only if it would leave the profile both over the quota and larger than it was.
+Correcting a marked article can fill a profile, or take it past the quota, without its reader doing
+anything. Taking marks back makes room.
 
 [src/rejection.stet](src/rejection.stet) explains each `ERR` word but two: `down` means that the
 store failed and nothing changed, and `unsure` that the change may have been saved. Before the
@@ -141,11 +142,12 @@ server closes a connection it says `BYE` if it can, with `replaced` (the reader 
 another connection), `idle`, `long` (a line was too long), `busy`, `down` or `shutdown`.
 
 ## How articles are matched
-- Case and old typography are ignored. So "İstanbul" is "istanbul", since a dot above an i doesn't
-  count, "oʼclock" (U+02BC) is "o'clock", and "Muͤller", with a small e above an a, o or u, is
-  "Müller". Other accents still count, so "choléra" isn't "cholera", and the Turkish dotless "ı" is a
-  letter of its own, so "ılık" isn't "ILIK". A script without spaces between its words, such as
-  Chinese, isn't split, so a phrase only matches the whole of the same phrase.
+- Case and old typography, such as ligatures and the long s, are ignored. "İstanbul" is "istanbul",
+  since a dot above an i doesn't count, "oʼclock" (U+02BC) is "o'clock", and "Muͤller", with a small e
+  above an a, o or u, is "Müller".
+- Other accents still count, so "choléra" isn't "cholera", and the Turkish dotless "ı" is a letter of
+  its own, so "ılık" isn't "ILIK". A script without spaces between its words, such as Chinese, isn't
+  split, so a phrase only matches the whole of the same phrase.
 - A word's weight in a text is 1 + ln(its count). In a new article, that's multiplied by its rarity,
   ln((articles + 1) / (articles with the word + 0.5)), counting the new one. A few dozen
   English filler words, such as "the" and "of", count a tenth as much.
@@ -159,8 +161,8 @@ another connection), `idle`, `long` (a line was too long), `busy`, `down` or `sh
 - An article is delivered if its score is at least the threshold, which starts at 0.1. Each delivery
   raises that by 0.005, and each article lowers it by 0.005 × wanted / 1000, down to 0.02 at least.
 
-Rarity is learned from what's published, so the first few dozen articles are matched more roughly.
-Publish some before the readers subscribe, if you can.
+Rarity is learned from what's published, and not from samples, so the first few dozen articles are
+matched more roughly. Publish some before the readers subscribe, if you can.
 
 **Use one subscription for one subject.** With samples on three subjects, one useless mark took a
 subject's deliveries from 22 to none. A reader has one subscription, so get a token for each subject.
@@ -173,9 +175,9 @@ article that isn't delivered lowers it by 0.005. Watch `STATUS`, and then put `W
 ## What's proved, and what's tested
 The compiler proves the broker's main rules for every input. Other readers can't change your profile
 or your deliveries, and taking back a mark restores your profile exactly. Every delivery met your
-threshold, no match is lost, and no article is given to you twice. A look back gives the best
-articles that you haven't had, and a correction leaves words as rare as if the text had been right
-from the start.
+threshold, every match is saved for you, and none is counted as sent twice. A look back's search
+picks the best articles that you haven't had, and each save of finds is checked for repeats. A
+correction leaves each word's count as if the text had been right from the start.
 
 Tests alone cover splitting a text into words and weighing them, reading requests and wording
 replies, and what reaches you through crashes and broken connections. They're also the only check on
